@@ -1,0 +1,46 @@
+// Cuts a log's bytes at line ends, and labels the lines for the stream.
+import system
+
+// What comes after a chunk of a file.
+pub type Ending =
+  | full_turn  // The chunk is as long as a turn allows, and the file has more.
+  | for_now    // The writer may add more.
+  | final      // The writer has left this file.
+
+// Returns how many of the chunk's bytes to print now. The rest are read again in a later turn.
+pub fn printable_size(chunk: [u8], ending: Ending) -> Size {
+  claim result <= chunk.size
+
+  // No finished line is held back, and a log never gets stuck on a line that can't be finished.
+  claim not chunk[result..].has('\n')
+  claim if ending is not :for_now and not chunk.is_empty() { result > 0 }
+
+  // Half a line is never printed while the writer may be about to finish it.
+  claim if ending is :for_now and result > 0 { chunk[result - 1] == '\n' }
+
+  if ending is :final { return chunk.size }
+  if chunk.find_last('\n') is some(at) { return at + 1 }
+  if ending is :full_turn { chunk.size } else { 0 }
+}
+
+// Adds each line of `bytes` to the stream, after its label and a tab. A piece of a line that's
+// longer than a turn has a + after its label.
+pub fn add_labeled(edit stream: List<u8>, label: Str, bytes: [u8], ending: Ending) {
+  var rest = bytes
+  while not rest.is_empty() {
+    (line, after) = rest.cut('\n')
+    stream.extend(label)
+    if after is none and ending is not :final { stream.push('+') }
+    stream.push('\t')
+    stream.extend(line)
+    stream.push('\n')
+    rest = after else break
+  }
+}
+
+const plain_label_bytes = ascii_set_where(c => c is '!'..='~' and c is not '%' | '+')
+
+// Escapes a label, so that no file's name can pass for another's, or end a field or a line.
+pub fn escape_label(label: Str) -> Text {
+  system.raw_name_bytes(label).percent_encode(plain_label_bytes)
+}
