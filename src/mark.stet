@@ -1,0 +1,86 @@
+// A reading position, together with what tells its file from any other.
+import xxh
+import ./folder { Excerpt, Identity }
+
+// How many of the bytes just before the position help to recognize the file. They tell apart files
+// that begin with the same banner.
+const recent_size = 256
+
+type Digest { size: Size, hash: u64 }
+
+fn Digest.of(bytes: [u8]) -> Digest { Digest { size: bytes.size, hash: xxh.xxh64(bytes) } }
+
+fn Digest.begins(self, bytes: [u8]) -> Bool {
+  bytes.size >= @size and xxh.xxh64(bytes[..@size]) == @hash
+}
+
+pub type Mark {
+  pub readonly identity: Identity,
+  pub readonly born: Int?,
+  pub readonly position: Size,
+  opening: Digest,
+  recent: Digest,
+}
+  claim @recent.size <= @position
+
+// Returns a mark at the start of the file.
+pub fn Mark.new(excerpt: Excerpt) -> Mark {
+  claim result.position == 0
+
+  Mark {
+    identity: excerpt.status.identity,
+    born: excerpt.born,
+    position: 0,
+    opening: Digest.of(excerpt.opening),
+    recent: Digest.of([]),
+  }
+}
+
+// Where an excerpt has to start for the methods below.
+pub fn Mark.excerpt_start(self) -> Size { @position - @recent.size }
+
+// Returns whether the excerpt is from this mark's file, so that the position holds there.
+pub fn Mark.recognizes(self, excerpt: Excerpt) -> Bool {
+  // The inode number alone is never enough.
+  claim if result {
+    excerpt.status.identity == @identity and excerpt.born == @born
+  }
+
+  claim if result {
+    excerpt.opening.size >= @opening.size
+      and xxh.xxh64(excerpt.opening[..@opening.size]) == @opening.hash
+  }
+
+  claim if result {
+    excerpt.bytes.size >= @recent.size and xxh.xxh64(excerpt.bytes[..@recent.size]) == @recent.hash
+  }
+
+  @has_same_inode(excerpt) and @has_same_bytes(excerpt)
+}
+
+fn Mark.has_same_inode(self, excerpt: Excerpt) -> Bool {
+  excerpt.status.identity == @identity and excerpt.born == @born
+}
+
+fn Mark.has_same_bytes(self, excerpt: Excerpt) -> Bool {
+  @opening.begins(excerpt.opening) and @recent.begins(excerpt.bytes)
+}
+
+// Learns more of the opening of a file that has grown.
+pub fn Mark.refresh(edit self, excerpt: Excerpt) { @opening = Digest.of(excerpt.opening) }
+
+// Returns the part of a recognized excerpt that comes after the position.
+pub fn Mark.unread_in(self, excerpt: Excerpt) -> [u8] {
+  from excerpt
+
+  excerpt.bytes[@recent.size..]
+}
+
+// Moves past the first `count` of those bytes.
+pub fn Mark.advance(edit self, excerpt: Excerpt, count: Size) {
+  claim @position == old @position + count
+
+  passed = excerpt.bytes[..@recent.size + count]
+  @position += count
+  @recent = Digest.of(passed.last_items(recent_size))
+}
