@@ -1,0 +1,61 @@
+import system { FileTime }
+import ./folder { Identity }
+
+fn sighting(rank: Rank, contents: Str, read: Size = 0) -> Sighting {
+  status = Status {
+    identity: Identity { device: 0, inode: 1 },
+    size: contents.size,
+    modified: Moment.epoch(),
+    changed: FileTime.from_seconds(0),
+  }
+
+  excerpt = Excerpt { status, born: none, opening: contents.bytes, bytes: contents.bytes }
+  var mark = Mark.new(excerpt)
+  mark.advance(excerpt, read)
+  Sighting { name: contents, rank, status, mark }
+}
+
+// Takes in a listing that shows every known file as it was.
+fn Trail.list_again(edit self, newcomers: [Sighting] = []) {
+  @update(@files.map(file => some(file.seen)), newcomers)
+}
+
+fn settled(sightings: [Sighting]) -> Trail {
+  var trail = Trail {}
+  trail.list_again(sightings)
+  trail.list_again()
+  trail
+}
+
+test "a file isn't read until a second listing has looked for older ones" {
+  var trail = Trail {}
+  trail.list_again([sighting(:live, "new")])
+  expect trail.next_to_read() is none
+
+  trail.list_again([sighting(:numbered(1), "old")])
+  expect trail.next_to_read() is none
+
+  trail.list_again()
+  expect trail.next_to_read() == 0 and trail.files[0].seen.name == "old"
+}
+
+test "a missing file holds up the newer ones until it's missed again" {
+  var trail = settled([sighting(:numbered(1), "old"), sighting(:live, "new")])
+  trail.update([none, trail.files[1].seen], [])
+  expect trail.next_to_read() is none
+
+  trail.update([none, trail.files[1].seen], [])
+  expect trail.next_to_read() == 0 and trail.files[0].seen.name == "new"
+}
+
+test "a file is only complete once a newer one has something in it" {
+  expect not settled([sighting(:numbered(1), "old"), sighting(:live, "")]).files[0].is_complete
+  expect settled([sighting(:numbered(1), "old"), sighting(:live, "new")]).files[0].is_complete
+}
+
+test "an older file that turns up after a newer one was begun isn't read" {
+  var trail = settled([sighting(:live, "new", read: 1)])
+  trail.list_again([sighting(:numbered(1), "old")])
+  trail.list_again()
+  expect trail.files[0].role is :late and trail.next_to_read() == 1
+}
