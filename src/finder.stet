@@ -1,0 +1,119 @@
+// Works out which of a log's files is which, while they may be getting renamed.
+import ./folder { Excerpt, Folder, Status }
+import ./mark { Mark }
+import ./names { Rank }
+import ./trail { LogFile, Sighting }
+
+// The log was rotated during the search, so what was found can't be trusted.
+pub data Disturbed {}
+
+// - `sightings`: where each known file is, or none if it wasn't found.
+// - `newcomers`: the other files, from the oldest.
+pub data Findings { sightings: List<Sighting?>, newcomers: List<Sighting> }
+
+data Entry { name: Text, rank: Rank, status: Status }
+
+// `listed` are the log's names in a listing of the folder, which may be out of date already.
+pub fn find_files(label: Str, listed: [Text], known: [LogFile]) -> Findings {
+  entries = look_up(label, listed)
+  by_identity = Map.of(entries, entry => (entry.status.identity, entry))
+  var sightings = List<Sighting?>()
+  for file in known {
+    entry = by_identity.get(file.seen.mark.identity)
+    sightings.push(if entry is some(candidate) { recognize(file, candidate) } else { none })
+  }
+
+  recognized = Set.of(sightings.filter_map(sighting => sighting?.status.identity))
+  unknown = entries.filter(entry => not recognized.has(entry.status.identity))
+  newcomers = unknown.map(entry => meet(entry))
+
+  // A newcomer's place is decided by the ranks, so they all have to be from the same moment.
+  if not newcomers.is_empty() and not is_same_arrangement(entries, look_up(label, listed)) {
+    fail Disturbed {}
+  }
+
+  Findings { sightings, newcomers }
+}
+
+// Returns the log's files, from the oldest. They're looked up from the newest, which is the way
+// that a rotation moves them, so that none can slip past. One that's met twice is where it was
+// last.
+fn look_up(label: Str, listed: [Text]) -> List<Entry> {
+  var wanted = Set.of(listed)
+  wanted.add(names.live_name(label))
+  var ranked = wanted.filter_map(name => (copy name, try names.parse(name)))
+  ranked.sort_with((a, b) => b.1.rank.is_older_than(a.1.rank))
+
+  var entries = List<Entry>()
+  for (name, parsed) in ranked {
+    if Folder.status(name) is some(status) {
+      entries.push(Entry { name, rank: parsed.rank, status })
+    }
+
+    look_beyond(parsed, wanted, edit entries)
+  }
+
+  entries.sort_with((a, b) => a.rank.is_older_than(b.rank))
+  var met = Set<folder.Identity>()
+  entries.retain(entry => met.add(entry.status.identity))
+  entries
+}
+
+// Adds the files that have moved on from this name to numbers that the listing didn't have.
+fn look_beyond(start: names.LogName, wanted: Set<Text>, edit entries: List<Entry>) {
+  var last = start
+  while last.next_name() is some(name) and not wanted.has(name) {
+    status = Folder.status(name) else return
+    last = names.parse(name) else return
+    entries.push(Entry { name, rank: last.rank, status })
+  }
+}
+
+fn is_same_arrangement(before: [Entry], after: [Entry]) -> Bool {
+  before.size == after.size and every i in 0..before.size { before[i].is_still(after[i]) }
+}
+
+// Only the live file may have grown. A rotated one that has changed may be another with its inode.
+fn Entry.is_still(self, later: Entry) -> Bool {
+  self == later
+    or (@rank is :live and later.rank is :live and @status.identity == later.status.identity)
+}
+
+// Returns none if the entry only has the file's identity, and is another file.
+fn recognize(file: LogFile, entry: Entry) -> Sighting? {
+  is_untouched = entry.name == file.seen.name and entry.status == file.seen.status
+  if is_untouched and not file.is_in_doubt() { return file.seen }
+
+  var mark = file.seen.mark
+  excerpt = look_inside(entry, mark.excerpt_start(), mark.position)
+  if not file.recognizes(excerpt, entry.name, entry.rank) { return none }
+  mark.refresh(excerpt)
+  Sighting { name: entry.name, rank: entry.rank, status: excerpt.status, mark }
+}
+
+fn meet(entry: Entry) -> Sighting {
+  excerpt = look_inside(entry, 0, 0)
+  Sighting { name: entry.name, rank: entry.rank, status: excerpt.status, mark: Mark.new(excerpt) }
+}
+
+fn look_inside(entry: Entry, start: Size, end: Size) -> Excerpt {
+  excerpt = Folder.excerpt(entry.name, start, end) else fail Disturbed {}
+  if excerpt.status.identity != entry.status.identity { fail Disturbed {} }
+  excerpt
+}
+
+// Reads a known file up to `end`, even if it has been given another number since the last survey.
+// Returns none if it can't be found.
+pub fn read_on(label: Str, file: LogFile, end: Size) -> Excerpt? {
+  claim if succeeds and result is some(excerpt) { file.seen.mark.recognizes(excerpt) }
+
+  if read_as(file, file.seen.name, file.seen.rank, end) is some(excerpt) { return excerpt }
+  entries = look_up(label, [file.seen.name])
+  entry = try entries.first_where(entry => entry.status.identity == file.seen.mark.identity)
+  read_as(file, entry.name, entry.rank, end)
+}
+
+fn read_as(file: LogFile, name: Str, rank: Rank, end: Size) -> Excerpt? {
+  excerpt = try Folder.excerpt(name, file.seen.mark.excerpt_start(), end)
+  if file.recognizes(excerpt, name, rank) { excerpt } else { none }
+}
