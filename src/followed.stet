@@ -1,0 +1,73 @@
+// One scooter's log, as the follower knows it.
+import io
+import ./finder
+import ./lines
+import ./trail { Trail }
+
+// A log that's rotated during this many searches in a row is left for the next listing.
+const max_searches = 3
+
+pub data FollowedLog {
+  label: Text,
+  trail: Trail = Trail {},
+  problem: Text? = none,  // why its files couldn't be read, if they couldn't at the last try
+}
+
+// Brings the trail up to date. `listed` are this log's names in a new listing of the folder.
+pub fn FollowedLog.survey(edit self, listed: [Text]) {
+  for _ in 0..max_searches {
+    findings = finder.find_files(@label, listed, @trail.files) catch e {
+      match e {
+        finder.Disturbed(_) => continue
+        io.Error(error) => return @note_problem(error)
+      }
+    }
+
+    @problem = none
+    @trail.update(findings.sightings, findings.newcomers)
+    return
+  }
+}
+
+fn FollowedLog.note_problem(edit self, error: io.Error) {
+  if @problem is none { Log.line("manylogs: {error}") }
+  @problem = error.unquoted()
+}
+
+pub fn FollowedLog.is_in_doubt(self) -> Bool { @trail.files.any(file => file.is_in_doubt()) }
+
+pub fn FollowedLog.wants_turn(self) -> Bool { @trail.next_to_read() is not none }
+
+// Adds the log's next lines to the stream, reading at most `turn_size` bytes. Returns whether it
+// wants another turn before the next survey.
+pub fn FollowedLog.take_turn(edit self, edit stream: List<u8>, turn_size: Size) -> Bool {
+  index = @trail.next_to_read() else return false
+  file = @trail.files[index]
+
+  // What was written since the survey waits for the next, which may find older files first.
+  size = file.seen.status.size
+  end = min(size, file.seen.mark.position + turn_size)
+  ending: lines.Ending = if end < size {
+    :full_turn
+  } else if file.is_complete {
+    :final
+  } else {
+    :for_now
+  }
+
+  found = finder.read_on(@label, file, end) catch error {
+    @note_problem(error)
+    return false
+  }
+
+  excerpt = found else return false
+
+  chunk = file.seen.mark.unread_in(excerpt)
+  count = lines.printable_size(chunk, ending)
+  lines.add_labeled(edit stream, lines.escape_label(@label), chunk[..count], ending)
+
+  edit read = @trail.files[index]
+  read.seen.mark.advance(excerpt, count)
+  if ending is :for_now { read.stalled_at = size }
+  @wants_turn()
+}

@@ -1,0 +1,115 @@
+import system { FakeLog }
+import ./fake_folder { FakeFolder }
+import ./folder { Folder }
+
+with Folder = FakeFolder {}, Log = FakeLog.new()
+
+fn FollowedLog.survey_twice(edit self) {
+  for _ in 0..2 { @survey(Folder.inodes.keys()) }
+}
+
+// Returns what the log has to print, with a space in place of each line's label and end.
+fn FollowedLog.catch_up(edit self, turn_size: Size = 100) -> Text {
+  @survey_twice()
+  var stream = List<u8>()
+  while @take_turn(edit stream, turn_size) {}
+  stream.utf8_lossy().lines().map(line => line.trim_prefix("a\t")).join(" ")
+}
+
+fn log_a() -> FollowedLog { FollowedLog { label: "a" } }
+
+test "each line is printed once, when it's finished" {
+  var log = log_a()
+  Folder.write("a.log", "one\ntw")
+  expect log.catch_up() == "one" and log.catch_up() == ""
+  Folder.write("a.log", "o\n")
+  expect log.catch_up() == "two"
+}
+
+test "files that rotated unseen are read from the oldest" {
+  var log = log_a()
+  Folder.write("a.log", "one\n")
+  expect log.catch_up() == "one"
+
+  for line in ["two\n", "three\n", "four\n"] {
+    Folder.write("a.log", line)
+    Folder.rotate("a", kept: 3)
+  }
+
+  Folder.write("a.log", "five\n")
+  expect log.catch_up() == "two three four five"
+}
+
+test "a writer that's slow to reopen its log can finish its line in the old file" {
+  var log = log_a()
+  Folder.write("a.log", "on")
+  Folder.rotate("a", kept: 1)
+  expect log.catch_up() == ""
+
+  Folder.write("a.log.1", "e\ncut of")
+  Folder.write("a.log", "two\n")
+  expect log.catch_up() == "one cut of two"
+}
+
+test "a new file with the same inode and the same banner is read from its start" {
+  Folder.has_birth_times = each(true, false)
+  banner = "#".repeat(2000)
+  var log = log_a()
+  Folder.write("a.log", "{banner}\none\n")
+  expect log.catch_up(4096) == "{banner} one"
+
+  Folder.rotate("a", kept: 0)
+  Folder.write("a.log", "{banner}\ntwo\nthree\n")
+  expect Folder.inodes["a.log"] == 1 and log.catch_up(4096) == "{banner} two three"
+}
+
+test "a new file with the same inode and the very same bytes is known by its birth time" {
+  var log = log_a()
+  for _ in 0..3 {
+    Folder.rotate("a", kept: 0)
+    Folder.write("a.log", "ping\n")
+    expect log.catch_up() == "ping"
+  }
+}
+
+test "without birth times, an old file that seems to be live again is a new one" {
+  Folder.has_birth_times = false
+  var log = log_a()
+  Folder.write("a.log.1", "ping\n")
+  Folder.write("a.log", "one\n")
+  expect log.catch_up() == "ping one"
+
+  Folder.rotate("a", kept: 1)
+  Folder.write("a.log", "ping\ntwo\n")
+  expect Folder.inodes["a.log"] == 1 and log.catch_up() == "ping two"
+}
+
+test "a file that's replaced between the survey and the turn isn't read at the old position" {
+  var log = log_a(), stream = List<u8>()
+  Folder.write("a.log", "one\ntwo\n")
+  log.survey_twice()
+  expect log.take_turn(edit stream, 4)
+
+  Folder.rotate("a", kept: 0)
+  Folder.write("a.log", "uno\ndos\n")
+  expect not log.take_turn(edit stream, 4) and stream == "a\tone\n"
+  expect log.catch_up() == "uno dos"
+}
+
+test "a line that's longer than a turn comes in pieces" {
+  var log = log_a()
+  Folder.write("a.log", "a\nlong line\n")
+  expect log.catch_up(turn_size: 4) == "a a+\tlong a+\t lin e"
+}
+
+test "a file that can't be read holds its log up, and is reported once" {
+  var log = log_a()
+  Folder.write("a.log.1", "one\n")
+  Folder.write("a.log", "two\n")
+  Folder.denied = ["a.log.1"]
+  expect log.catch_up() == "" and log.problem == "a.log.1: access is denied"
+  expect Log.lines.size == 1
+
+  Folder.denied = []
+  expect log.catch_up() == "one two" and log.problem is none
+}
