@@ -1,0 +1,73 @@
+// All the logs in the folder: surveys them, and shares out the turns.
+import io
+import ./folder { Folder }
+import ./followed { FollowedLog }
+import ./names
+import ./rota { Rota }
+
+pub data Settings {
+  interval: Duration = 1s,  // from one survey to the next
+  turn_size: Size = 65536,  // the most bytes that a log gets read before the next log's turn
+}
+
+// A log keeps its index for good, even when it has no files left.
+pub type Follower {
+  pub readonly settings: Settings,
+  pub readonly logs: List<FollowedLog> = [],
+  indexes: Map<Text, Size> = Map(),
+  rota: Rota = Rota.new(),
+}
+
+pub fn Follower.new(settings: Settings) -> Follower { Follower { settings } }
+
+// Finds out what has been written, renamed and deleted.
+pub fn Follower.survey(edit self) {
+  for index, listed in @list_by_log() { @logs[index].survey(listed) }
+
+  // The second listing that a new or a missing file needs comes at once, so that it delays nothing.
+  if @logs.any(log => log.is_in_doubt()) {
+    for index, listed in @list_by_log() {
+      if @logs[index].is_in_doubt() { @logs[index].survey(listed) }
+    }
+  }
+
+  @rota.reset(@logs.map(log => log.wants_turn()))
+}
+
+// Lists the folder, and returns the names for each log. Logs that are new are added.
+fn Follower.list_by_log(edit self) -> List<List<Text>> {
+  var by_log = List.filled(@logs.size, List<Text>())
+  for name in take list_folder() {
+    parsed = names.parse(name) else continue
+    index = @index_of(parsed.label)
+    by_log.grow_to(@logs.size, [])
+    by_log[index].push(name)
+  }
+
+  by_log
+}
+
+fn Follower.index_of(edit self, label: Str) -> Size {
+  if @indexes.get(label) is some(index) { return index }
+  @indexes[label] = @logs.size
+  @logs.push(FollowedLog { label })
+  @logs.size - 1
+}
+
+fn list_folder() -> List<Text> {
+  match take Folder.names() {
+    :listed(listed) => listed
+    :failed(error) => fail error
+    :timed_out | :canceled | :malformed => fail io.Error { path: "the listing", reason: :canceled }
+  }
+}
+
+// Gives turns until there's enough to be worth a write. Returns nothing if no log wants one.
+pub fn Follower.next_lines(edit self) -> List<u8> {
+  var stream = List<u8>()
+  while stream.size < @settings.turn_size and @rota.next() is some(index) {
+    if @logs[index].take_turn(edit stream, @settings.turn_size) { @rota.ask_again(index) }
+  }
+
+  stream
+}
