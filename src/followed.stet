@@ -2,14 +2,18 @@
 import io
 import ./finder
 import ./lines
-import ./trail { Trail }
+import ./trail { News, Trail }
 
 // A log that's rotated during this many searches in a row is left for the next listing.
 const max_searches = 3
 
+pub data Tally { read_bytes: Int = 0, lost_bytes: Int = 0, gaps: Int = 0 }
+
 pub data FollowedLog {
   label: Text,
   trail: Trail = Trail {},
+  news: News = News {},  // from the survey that's under way
+  tally: Tally = Tally {},
   problem: Text? = none,  // why its files couldn't be read, if they couldn't at the last try
 }
 
@@ -24,8 +28,22 @@ pub fn FollowedLog.survey(edit self, listed: [Text]) {
     }
 
     @problem = none
-    @trail.update(findings.sightings, findings.newcomers)
+    @trail.update(findings.sightings, findings.newcomers, edit @news)
     return
+  }
+}
+
+// Accounts for what the survey's listings have shown.
+pub fn FollowedLog.finish_survey(edit self) {
+  news = replace(edit @news, News {})
+  @tally.lost_bytes += news.lost_bytes
+  if news.lost_bytes > 0 {
+    Log.line("manylogs: {@label}: lost {news.lost_bytes} unread bytes")
+  }
+
+  if news.has_gap {
+    @tally.gaps += 1
+    Log.line("manylogs: {@label}: may have missed lines")
   }
 }
 
@@ -69,5 +87,6 @@ pub fn FollowedLog.take_turn(edit self, edit stream: List<u8>, turn_size: Size) 
   edit read = @trail.files[index]
   read.seen.mark.advance(excerpt, count)
   if ending is :for_now { read.stalled_at = size }
+  @tally.read_bytes += count
   @wants_turn()
 }

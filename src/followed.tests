@@ -6,6 +6,7 @@ with Folder = FakeFolder {}, Log = FakeLog.new()
 
 fn FollowedLog.survey_twice(edit self) {
   for _ in 0..2 { @survey(Folder.inodes.keys()) }
+  @finish_survey()
 }
 
 // Returns what the log has to print, with a space in place of each line's label and end.
@@ -112,4 +113,36 @@ test "a file that can't be read holds its log up, and is reported once" {
 
   Folder.denied = []
   expect log.catch_up() == "one two" and log.problem is none
+}
+
+test "a file that's deleted with a backlog is a known loss" {
+  var log = log_a()
+  Folder.write("a.log.1", "one\n")
+  Folder.write("a.log", "two\n")
+  log.survey_twice()
+
+  Folder.rotate("a", kept: 1)
+  expect log.catch_up() == "two" and log.tally == Tally { read_bytes: 4, lost_bytes: 4 }
+  expect Log.lines == ["manylogs: a: lost 4 unread bytes"]
+}
+
+test "a live file that's deleted is a suspected loss, even if all that was seen of it was read" {
+  var log = log_a()
+  Folder.write("a.log", "one\n")
+  expect log.catch_up() == "one"
+
+  Folder.write("a.log", "never seen\n")
+  Folder.rotate("a", kept: 0)
+  expect log.catch_up() == "" and log.tally == Tally { read_bytes: 4, gaps: 1 }
+}
+
+test "ordinary rotations aren't losses" {
+  var log = log_a()
+  for _ in 0..5 {
+    Folder.rotate("a", kept: 1)
+    Folder.write("a.log", "line\n")
+    expect log.catch_up() == "line"
+  }
+
+  expect log.tally == Tally { read_bytes: 25 } and Log.lines.is_empty()
 }

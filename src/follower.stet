@@ -31,6 +31,7 @@ pub fn Follower.survey(edit self) {
     }
   }
 
+  for edit log in @logs { log.finish_survey() }
   @rota.reset(@logs.map(log => log.wants_turn()))
 }
 

@@ -13,10 +13,15 @@ import ./service { Service }
 data Options {
   folder: cli.File,
   interval: Interval = 1s,  // how long to wait between surveys of the folder
+  account: cli.File?,       // keep a table of each log's backlog and losses in FILE
   once: Bool,               // print what's there now, and exit
 }
 
-Options is cli.Cli { folder as "FOLDER", interval as "--interval DURATION" }
+Options is cli.Cli {
+  folder as "FOLDER"
+  interval as "--interval DURATION"
+  account as "--account FILE"
+}
 
 type Interval = Duration where it >= 1ms, "has to be at least 1ms"
 
@@ -25,8 +30,10 @@ const stop_grace = 10s
 
 fn follow(options: Options) {
   with Folder = LogFolder.open(options.folder.path()) {
-    var service = Service.new(Follower.new(Settings { interval: options.interval }))
+    follower = Follower.new(Settings { interval: options.interval })
+    var service = Service.new(follower, options.account?.path())
     if options.once { service.run_once() } else { service.run() }
+    service.finish()
   }
 }
 

@@ -1,5 +1,7 @@
 // These tests run the real main on a simulated machine.
-import server/scenarios { CommandResult, run_command, start_command, wait, write_file }
+import server/scenarios {
+  CommandResult, read_file, run_command, set_disk_fault, start_command, wait, write_file,
+}
 
 with scenarios
 
@@ -12,7 +14,9 @@ const first_lines = "a\tone\nb\thello\na\ttwo\n"
 
 test "--once prints what's there" {
   with_logs(() => {
-    expect run_command("logs --once") == CommandResult { stdout: first_lines }
+    summary = "logs=2 read_bytes=14 backlog_bytes=0 late_bytes=0 lost_bytes=0 gaps=0 problems=0"
+    expect run_command("logs --once")
+      == CommandResult { stdout: first_lines, stderr: "manylogs: {summary}\n" }
   })
 }
 
@@ -42,5 +46,35 @@ test "a reader that goes away ends the follower" {
     process = start_command("logs")
     process.close_output()
     expect process.wait_for_exit(1m) == 1
+  })
+}
+
+// Returns one field of a log's row in the account.
+fn account_field(label: Str, column: Str) -> Text? {
+  account = try read_file("account.tsv")
+  rows = account.lines()
+  index = try rows[0].split('\t').list().find(column)
+  copy try (try rows.first_where(row => row.starts_with("{label}\t"))).split('\t').get(index)
+}
+
+test "the account shows backlogs and late files while the follower runs" {
+  with_logs(() => {
+    _ = start_command("logs --account account.tsv")
+    wait(2s)
+    write_file("logs/a.log.2", "restored\n")
+    write_file("logs/c.log", "half a li")
+    wait(2s)
+    expect account_field("a", "read_bytes") == "8" and account_field("a", "late_bytes") == "9"
+    expect account_field("c", "backlog_bytes") == "9" and account_field("c", "problem") == "-"
+  })
+}
+
+test "an account that can't be saved is reported once, and doesn't stop the stream" {
+  with_logs(() => {
+    set_disk_fault(:full)
+    process = start_command("logs --account account.tsv")
+    wait(5s)
+    expect process.stdout() == first_lines and process.stderr().lines().size == 1
+    expect process.exit_code() is none
   })
 }

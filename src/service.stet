@@ -1,12 +1,18 @@
 // The follower's main loop: when to survey, and where the lines go.
 import io
 import tasks
+import ./account
 import ./follower { Follower }
 
-pub data Service { follower: Follower, next_survey: MonotonicTime }
+pub data Service {
+  follower: Follower,
+  account_file: Path?,
+  next_survey: MonotonicTime,
+  is_saving_failing: Bool = false,
+}
 
-pub fn Service.new(take follower: Follower) -> Service {
-  Service { follower, next_survey: Clock.monotonic() }
+pub fn Service.new(take follower: Follower, take account_file: Path?) -> Service {
+  Service { follower, account_file, next_survey: Clock.monotonic() }
 }
 
 // Prints what the logs have now.
@@ -25,7 +31,11 @@ pub fn Service.run(edit self) {
 
 // The interval starts when the survey ends, so that a slow one still leaves time for reading.
 fn Service.survey(edit self) {
-  tasks.uncanceled(forever, () => @follower.survey())
+  tasks.uncanceled(forever, () => {
+    @follower.survey()
+    @save_or_warn()
+  })
+
   @next_survey = Clock.monotonic() + @follower.settings.interval
 }
 
@@ -35,4 +45,24 @@ fn Service.print_some(edit self) -> Bool {
   if stream.is_empty() { return false }
   tasks.uncanceled(forever, () => io.write_stdout(stream))
   true
+}
+
+// A full disk shouldn't stop the stream, which may be all that saves the lines.
+fn Service.save_or_warn(edit self) {
+  was_failing = replace(edit @is_saving_failing, false)
+  @save_account() catch error {
+    if not was_failing { Log.line("manylogs: {error}") }
+    @is_saving_failing = true
+  }
+}
+
+fn Service.save_account(self) {
+  path = @account_file else return
+  io.save(path, account.as_table(@follower.logs), durable: false)
+}
+
+// Gives the final account.
+pub fn Service.finish(self) {
+  io.print_error("manylogs: {account.summary(@follower.logs)}")
+  tasks.uncanceled(forever, () => @save_account())
 }

@@ -49,12 +49,23 @@ fn LogFile.see(edit self, take sighting: Sighting) {
   if @seen.status.size > 0 and not @is_settled() { @listings += 1 }
 }
 
+// What a survey has found to have happened to a log.
+pub data News {
+  lost_bytes: Int = 0,    // bytes that were seen, and vanished unread
+  has_gap: Bool = false,  // whether bytes may have come and gone without being seen
+}
+
 // The files are in order, from the oldest.
 pub data Trail { files: List<LogFile> = [] }
 
 // Takes in one listing. `sightings` has an item for each known file, and `newcomers` are the other
 // files, from the oldest.
-pub fn Trail.update(edit self, take sightings: List<Sighting?>, take newcomers: List<Sighting>) {
+pub fn Trail.update(
+  edit self,
+  take sightings: List<Sighting?>,
+  take newcomers: List<Sighting>,
+  edit news: News,
+) {
   require sightings.size == @files.size
 
   for index, sighting in take sightings {
@@ -66,7 +77,7 @@ pub fn Trail.update(edit self, take sightings: List<Sighting?>, take newcomers: 
   }
 
   for newcomer in take newcomers { @admit(newcomer) }
-  @files.retain(file => file.misses < listings_to_be_sure)
+  @write_off_gone_files(edit news)
   @note_complete_files()
 }
 
@@ -83,6 +94,27 @@ fn Trail.admit(edit self, take sighting: Sighting) {
   })
 }
 
+fn LogFile.is_gone(self) -> Bool { @misses >= listings_to_be_sure }
+
+fn Trail.write_off_gone_files(edit self, edit news: News) {
+  // No byte that has been seen is forgotten: it's still waiting, or else it's counted as lost.
+  claim @files.sum(file => file.seen.status.size - file.seen.mark.position) + news.lost_bytes
+    == (old @files).sum(file => file.seen.status.size - file.seen.mark.position)
+      + old news.lost_bytes
+
+  var index = 0
+  while index < @files.size {
+    if not @files[index].is_gone() {
+      index += 1
+      continue
+    }
+
+    file = @files.remove(index)
+    news.lost_bytes += file.unread()
+    if file.role is :generation and not file.is_complete { news.has_gap = true }
+  }
+}
+
 // A new file that's still empty shows nothing, since the writer may not have switched to it yet.
 fn Trail.note_complete_files(edit self) {
   newest =
@@ -90,6 +122,10 @@ fn Trail.note_complete_files(edit self) {
   for edit file in @files[..newest] {
     if not file.is_missing() { file.is_complete = true }
   }
+}
+
+pub fn Trail.unread(self, role: Role) -> Int {
+  @files.sum(file => if file.role == role { file.unread() } else { 0 })
 }
 
 fn LogFile.holds_up_newer_files(self) -> Bool {

@@ -15,9 +15,15 @@ fn sighting(rank: Rank, contents: Str, read: Size = 0) -> Sighting {
   Sighting { name: contents, rank, status, mark }
 }
 
+fn Trail.list(edit self, sightings: [Sighting?], newcomers: [Sighting] = []) -> News {
+  var news = News {}
+  @update(sightings, newcomers, edit news)
+  news
+}
+
 // Takes in a listing that shows every known file as it was.
 fn Trail.list_again(edit self, newcomers: [Sighting] = []) {
-  @update(@files.map(file => some(file.seen)), newcomers)
+  _ = @list(@files.map(file => some(file.seen)), newcomers)
 }
 
 fn settled(sightings: [Sighting]) -> Trail {
@@ -41,10 +47,10 @@ test "a file isn't read until a second listing has looked for older ones" {
 
 test "a missing file holds up the newer ones until it's missed again" {
   var trail = settled([sighting(:numbered(1), "old"), sighting(:live, "new")])
-  trail.update([none, trail.files[1].seen], [])
+  expect trail.list([none, trail.files[1].seen]) == News {}
   expect trail.next_to_read() is none
 
-  trail.update([none, trail.files[1].seen], [])
+  expect trail.list([none, trail.files[1].seen]) == News { lost_bytes: 3 }
   expect trail.next_to_read() == 0 and trail.files[0].seen.name == "new"
 }
 
@@ -58,4 +64,10 @@ test "an older file that turns up after a newer one was begun isn't read" {
   trail.list_again([sighting(:numbered(1), "old")])
   trail.list_again()
   expect trail.files[0].role is :late and trail.next_to_read() == 1
+}
+
+test "a file that goes before its writer was seen to leave it makes a gap" {
+  var trail = settled([sighting(:live, "read", read: 4)])
+  _ = trail.list([none])
+  expect trail.list([none]) == News { has_gap: true }
 }
