@@ -16,7 +16,7 @@ pub type Step =
 
 data Node { bytes: List<u8> = [], born: Int, changed: Int, modified: Moment }
 
-pub type FakeFolder {
+pub shared type FakeFolder {
   pub has_birth_times: Bool = true,
   pub now: Moment = Moment.epoch(),
   pub denied: List<Text> = [],
@@ -32,15 +32,15 @@ pub type FakeFolder {
 pub fn FakeFolder.apply(edit self, step: Step) {
   @step_count += 1
   match step {
-    :create(name) => _ = @node(name)
-    :append(name, text) => @rewrite(name, @node(name).bytes + text.bytes)
+    :create(name) => _ = @inode_of(name)
+    :append(name, text) => @rewrite(name, @contents(name) + text.bytes)
     :rename(from, to) => {
       inode = @inodes.swap_remove(from) else return
       @inodes[to] = inode
-      @node(to).changed = @step_count
+      @nodes[inode].changed = @step_count
     }
     :remove(name) => _ = @inodes.swap_remove(name)
-    :copy_file(from, to) => @rewrite(to, copy @node(from).bytes)
+    :copy_file(from, to) => @rewrite(to, @contents(from))
     :truncate(name) => @rewrite(name, [])
   }
 }
@@ -66,7 +66,7 @@ pub fn FakeFolder.rotate(edit self, label: Str, kept: Size) {
 }
 
 // Makes the file if it's missing, with the lowest inode number that's free.
-fn FakeFolder.node(edit self, name: Str) -> edit Node {
+fn FakeFolder.inode_of(edit self, name: Str) -> Int {
   if not @inodes.has(name) {
     in_use = Set.of(@inodes.values())
     var inode = 1
@@ -75,14 +75,17 @@ fn FakeFolder.node(edit self, name: Str) -> edit Node {
     @nodes[inode] = Node { born: @step_count, changed: @step_count, modified: @now }
   }
 
-  inode = @inodes.get(name) else panic("it was just made")
-  @nodes.get(inode) else panic("every inode has a node")
+  @inodes[name]
+}
+
+fn FakeFolder.contents(edit self, name: Str) -> List<u8> {
+  inode = @inode_of(name)
+  @nodes[inode].bytes
 }
 
 fn FakeFolder.rewrite(edit self, name: Str, take bytes: List<u8>) {
-  (changed, modified) = (@step_count, @now)
-  edit node = @node(name)
-  node = Node { bytes, born: node.born, changed, modified }
+  inode = @inode_of(name)
+  @nodes[inode] = Node { bytes, born: @nodes[inode].born, changed: @step_count, modified: @now }
 }
 
 fn FakeFolder.let_writer_act(edit self) {
@@ -92,7 +95,7 @@ fn FakeFolder.let_writer_act(edit self) {
 }
 
 fn FakeFolder.excerpt_of(self, inode: Int, start: Size, end: Size) -> Excerpt {
-  node = @nodes.get(inode) else panic("every inode has a node")
+  node = @nodes[inode]
   size = node.bytes.size
   Excerpt {
     status: Status {

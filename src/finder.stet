@@ -16,15 +16,17 @@ data Entry { name: Text, rank: Rank, status: Status }
 // `listed` are the log's names in a listing of the folder, which may be out of date already.
 pub fn find_files(label: Str, listed: [Text], known: [LogFile]) -> Findings {
   entries = look_up(label, listed)
-  by_identity = Map.of(entries, entry => (entry.status.identity, entry))
-  var sightings = List<Sighting?>()
-  for file in known {
-    entry = by_identity.get(file.seen.mark.identity)
-    sightings.push(if entry is some(candidate) { recognize(file, candidate) } else { none })
+  var unclaimed = Map.of(entries, entry => (entry.status.identity, entry))
+  var sightings = List<Sighting?>.filled(known.size, none)
+
+  // A missing file and the one that took its inode can both be known, so the newer asks first.
+  for index, file in reverse known {
+    entry = unclaimed.get(file.seen.mark.identity) else continue
+    sightings[index] = recognize(file, entry) else continue
+    _ = unclaimed.swap_remove(file.seen.mark.identity)
   }
 
-  recognized = Set.of(sightings.filter_map(sighting => sighting?.status.identity))
-  unknown = entries.filter(entry => not recognized.has(entry.status.identity))
+  unknown = entries.filter(entry => unclaimed.has(entry.status.identity))
   newcomers = unknown.map(entry => meet(entry))
 
   // A newcomer's place is decided by the ranks, so they all have to be from the same moment.

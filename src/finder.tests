@@ -52,3 +52,9 @@ test "rotations during a search never hide a numbered file" (seed: u32) {
   findings = find_files("a", listed, known) catch Disturbed(_) { return }
   expect findings.sightings.all(sighting => sighting is not none)
 }
+
+test "two known files are never found in one" {
+  Folder.write("a.log", "")
+  findings = find_files("a", ["a.log"], first_files() + first_files())
+  expect findings.sightings.map(sighting => sighting is not none) == [false, true]
+}

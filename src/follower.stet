@@ -5,6 +5,9 @@ import ./followed { FollowedLog }
 import ./names
 import ./rota { Rota }
 
+// One to miss a file, one to write it off and meet the next, and one to settle that.
+const max_listings = 3
+
 pub data Settings {
   interval: Duration = 1s,  // from one survey to the next
   turn_size: Size = 65536,  // the most bytes that a log gets read before the next log's turn
@@ -24,8 +27,9 @@ pub fn Follower.new(settings: Settings) -> Follower { Follower { settings } }
 pub fn Follower.survey(edit self) {
   for index, listed in @list_by_log() { @logs[index].survey(listed) }
 
-  // The second listing that a new or a missing file needs comes at once, so that it delays nothing.
-  if @logs.any(log => log.is_in_doubt()) {
+  // The further listings that a new or a missing file needs come at once, so they delay nothing.
+  for _ in 1..max_listings {
+    if not @logs.any(log => log.is_in_doubt()) { break }
     for index, listed in @list_by_log() {
       if @logs[index].is_in_doubt() { @logs[index].survey(listed) }
     }

@@ -1,5 +1,5 @@
 // The files that one log has been written to, and the order to read them in.
-import ./folder { Excerpt, Status }
+import ./folder { Excerpt, Status, opening_size }
 import ./mark { Mark }
 import ./names { Rank }
 
@@ -43,10 +43,21 @@ pub fn LogFile.recognizes(self, excerpt: Excerpt, name: Str, rank: Rank) -> Bool
   not is_suspect and excerpt.status.size >= @seen.status.size and @seen.mark.recognizes(excerpt)
 }
 
-fn LogFile.see(edit self, take sighting: Sighting) {
-  @seen = sighting
-  @misses = 0
-  if @seen.status.size > 0 and not @is_settled() { @listings += 1 }
+fn LogFile.see(edit self, take sighting: Sighting?) {
+  seen = take sighting else {
+    @misses += 1
+    return
+  }
+
+  // With no birth time and only a short opening to go by, a file that has grown may be a later one
+  // with the same inode. So look again for files that belong before it.
+  is_weakly_known = seen.mark.born is none and @seen.status.size < opening_size
+  if is_weakly_known and seen.status.size > @seen.status.size { @listings = 0 }
+  (@seen, @misses) = (seen, 0)
+}
+
+fn LogFile.count_listing(edit self) {
+  if @misses == 0 and @seen.status.size > 0 and not @is_settled() { @listings += 1 }
 }
 
 // What a survey has found to have happened to a log.
@@ -68,16 +79,15 @@ pub fn Trail.update(
 ) {
   require sightings.size == @files.size
 
-  for index, sighting in take sightings {
-    edit file = @files[index]
-    match take sighting {
-      some(seen) => file.see(seen)
-      none => file.misses += 1
-    }
-  }
+  for index, sighting in take sightings { @files[index].see(sighting) }
+  @write_off_gone_files(edit news)
+
+  // A newcomer goes after the missing files. But one of those that wasn't settled may be the newer
+  // of the two, so then the newcomers wait for the next listing, and this one doesn't count.
+  if @files.any(file => file.is_missing() and not file.is_settled()) { return }
 
   for newcomer in take newcomers { @admit(newcomer) }
-  @write_off_gone_files(edit news)
+  for edit file in @files { file.count_listing() }
   @note_complete_files()
 }
 
@@ -86,12 +96,7 @@ fn Trail.admit(edit self, take sighting: Sighting) {
     file => file.misses == 0 and sighting.rank.is_older_than(file.seen.rank)
   ) else @files.size
   is_late = @files[place..].any(file => file.seen.mark.position > 0)
-  listings = if sighting.status.size > 0 { 1 } else { 0 }
-  @files.insert(place, LogFile {
-    seen: sighting,
-    role: if is_late { :late } else { :generation },
-    listings,
-  })
+  @files.insert(place, LogFile { seen: sighting, role: if is_late { :late } else { :generation } })
 }
 
 fn LogFile.is_gone(self) -> Bool { @misses >= listings_to_be_sure }

@@ -71,3 +71,19 @@ test "a file that goes before its writer was seen to leave it makes a gap" {
   _ = trail.list([none])
   expect trail.list([none]) == News { has_gap: true }
 }
+
+test "an older file still goes first if the newer one is missing when it's met" {
+  var trail = Trail {}
+  trail.list_again([sighting(:live, "new")])
+  _ = trail.list([none], [sighting(:stamped("1"), "old")])
+  _ = trail.list([sighting(:stamped("2"), "new")], [sighting(:stamped("1"), "old")])
+  expect trail.files.map(file => file.seen.name) == ["old", "new"]
+}
+
+test "without a birth time, a short file that has grown has to settle again" {
+  var trail = settled([sighting(:live, "a")])
+  _ = trail.list([sighting(:live, "a 27")])
+  expect trail.next_to_read() is none
+  trail.list_again()
+  expect trail.next_to_read() == 0
+}
