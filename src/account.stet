@@ -2,7 +2,18 @@
 import ./followed { FollowedLog }
 import ./lines
 
-type Column = read_bytes | backlog_bytes | late_bytes | lost_bytes | gaps
+table Column       | is_in_summary: Bool {
+  read_bytes       | true
+  backlog_bytes    | true
+  late_bytes       | true
+  lost_bytes       | true
+  gaps             | true
+  suspected_bytes  | true
+  bytes_per_second | false
+  rotation_seconds | false
+}
+
+fn whole(number: F64) -> Int { number.round().to_int_clamped(0, Int.max_value()) }
 
 fn Column.of(self, log: FollowedLog) -> Int {
   match self {
@@ -11,6 +22,9 @@ fn Column.of(self, log: FollowedLog) -> Int {
     :late_bytes => log.trail.unread(:late)
     :lost_bytes => log.tally.lost_bytes
     :gaps => log.tally.gaps
+    :suspected_bytes => log.tally.suspected_bytes
+    :bytes_per_second => whole(log.habits.bytes_per_second())
+    :rotation_seconds => whole(log.habits.period_seconds else 0.0)
   }
 }
 
@@ -27,6 +41,7 @@ pub fn as_table(logs: [FollowedLog]) -> Text {
 }
 
 pub fn summary(logs: [FollowedLog]) -> Text {
-  totals = Column.all.map(column => "{column.name}={logs.sum(log => column.of(log))}")
+  columns = Column.all.filter(column => column.is_in_summary)
+  totals = columns.map(column => "{column.name}={logs.sum(log => column.of(log))}")
   "logs={logs.size} {totals.join(" ")} problems={logs.count(log => log.problem is not none)}"
 }

@@ -1,19 +1,31 @@
 // One scooter's log, as the follower knows it.
 import io
 import ./finder
+import ./habits { Habits }
 import ./lines
 import ./trail { News, Trail }
 
 // A log that's rotated during this many searches in a row is left for the next listing.
 const max_searches = 3
 
-pub data Tally { read_bytes: Int = 0, lost_bytes: Int = 0, gaps: Int = 0 }
+// A petabyte keeps an estimate from a wild clock from overflowing the totals.
+const max_estimate = 1 << 50
+
+pub data Tally {
+  read_bytes: Int = 0,
+  lost_bytes: Int = 0,
+  gaps: Int = 0,
+  suspected_bytes: Int = 0,  // an estimate of what was in the gaps
+}
 
 pub data FollowedLog {
   label: Text,
   trail: Trail = Trail {},
   news: News = News {},  // from the survey that's under way
   tally: Tally = Tally {},
+  habits: Habits = Habits.new(),
+  surveyed_at: Moment? = none,
+  read_before_survey: Int = 0,
   problem: Text? = none,  // why its files couldn't be read, if they couldn't at the last try
 }
 
@@ -33,18 +45,38 @@ pub fn FollowedLog.survey(edit self, listed: [Text]) {
   }
 }
 
-// Accounts for what the survey's listings have shown.
-pub fn FollowedLog.finish_survey(edit self) {
+// Accounts for what the survey's listings have shown, and learns from it.
+pub fn FollowedLog.finish_survey(edit self, now: Moment) {
   news = replace(edit @news, News {})
+  seconds = (now - (@surveyed_at else now)).float_seconds()
+  @surveyed_at = now
+
   @tally.lost_bytes += news.lost_bytes
   if news.lost_bytes > 0 {
     Log.line("manylogs: {@label}: lost {news.lost_bytes} unread bytes")
   }
 
-  if news.has_gap {
-    @tally.gaps += 1
-    Log.line("manylogs: {@label}: may have missed lines")
+  unseen = if news.has_gap { @estimate_unseen(news, seconds) } else { 0 }
+  if news.has_gap { @tally.gaps += 1 }
+  @tally.suspected_bytes += unseen
+  if unseen > 0 {
+    Log.line("manylogs: {@label}: may have missed about {unseen} bytes")
   }
+
+  for rotation in news.rotations { @habits.learn_rotation(rotation) }
+
+  // Nothing can be learned from the first survey, or across a clock that was set back.
+  read = @tally.read_bytes - replace(edit @read_before_survey, copy @tally.read_bytes)
+  if seconds > 0.0 {
+    @habits.growth.add(F64(news.new_bytes) + F64(unseen), seconds)
+    @habits.reading.add(F64(read), seconds)
+  }
+}
+
+// What the log would have written at its usual pace, less what it was seen to write.
+fn FollowedLog.estimate_unseen(self, news: News, seconds: F64) -> Int {
+  shortfall = @habits.bytes_per_second() * seconds - F64(news.new_bytes)
+  shortfall.round().to_int_clamped(0, max_estimate)
 }
 
 fn FollowedLog.note_problem(edit self, error: io.Error) {

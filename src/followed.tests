@@ -6,7 +6,7 @@ with Folder = FakeFolder {}, Log = FakeLog.new()
 
 fn FollowedLog.survey_twice(edit self) {
   for _ in 0..2 { @survey(Folder.inodes.keys()) }
-  @finish_survey()
+  @finish_survey(Folder.now)
 }
 
 // Returns what the log has to print, with a space in place of each line's label and end.
@@ -145,4 +145,25 @@ test "ordinary rotations aren't losses" {
   }
 
   expect log.tally == Tally { read_bytes: 25 } and Log.lines.is_empty()
+}
+
+test "a log's habits are learned as it's followed, and give an estimate of what a gap hid" {
+  var log = log_a()
+  for second in 0..=35 {
+    Folder.now += 1s
+    if second % 10 == 0 { Folder.rotate("a", kept: 1) }
+    Folder.write("a.log", "ten bytes\n")
+    _ = log.catch_up()
+  }
+
+  expect log.habits.bytes_per_second().round() == 10.0 and log.habits.period_seconds == 10.0
+  expect log.habits.full_size == 100.0
+
+  // Of the next thirty seconds' lines, only the last is left to see.
+  Folder.now += 30s
+  for _ in 0..3 { Folder.rotate("a", kept: 1) }
+  Folder.write("a.log", "ten bytes\n")
+  _ = log.catch_up()
+  expect log.tally.gaps == 1 and log.tally.suspected_bytes == 290
+  expect Log.lines == ["manylogs: a: may have missed about 290 bytes"]
 }

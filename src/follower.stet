@@ -35,7 +35,8 @@ pub fn Follower.survey(edit self) {
     }
   }
 
-  for edit log in @logs { log.finish_survey() }
+  now = Clock.now()
+  for edit log in @logs { log.finish_survey(now) }
   @rota.reset(@logs.map(log => log.wants_turn()))
 }
 

@@ -14,9 +14,11 @@ const first_lines = "a\tone\nb\thello\na\ttwo\n"
 
 test "--once prints what's there" {
   with_logs(() => {
-    summary = "logs=2 read_bytes=14 backlog_bytes=0 late_bytes=0 lost_bytes=0 gaps=0 problems=0"
-    expect run_command("logs --once")
-      == CommandResult { stdout: first_lines, stderr: "manylogs: {summary}\n" }
+    summary = "logs=2 read_bytes=14 backlog_bytes=0 late_bytes=0 lost_bytes=0 gaps=0"
+    expect run_command("logs --once") == CommandResult {
+      stdout: first_lines,
+      stderr: "manylogs: {summary} suspected_bytes=0 problems=0\n",
+    }
   })
 }
 

@@ -1,5 +1,6 @@
 // The files that one log has been written to, and the order to read them in.
 import ./folder { Excerpt, Status, opening_size }
+import ./habits { Rotation }
 import ./mark { Mark }
 import ./names { Rank }
 
@@ -43,7 +44,7 @@ pub fn LogFile.recognizes(self, excerpt: Excerpt, name: Str, rank: Rank) -> Bool
   not is_suspect and excerpt.status.size >= @seen.status.size and @seen.mark.recognizes(excerpt)
 }
 
-fn LogFile.see(edit self, take sighting: Sighting?) {
+fn LogFile.see(edit self, take sighting: Sighting?, edit news: News) {
   seen = take sighting else {
     @misses += 1
     return
@@ -53,7 +54,12 @@ fn LogFile.see(edit self, take sighting: Sighting?) {
   // with the same inode. So look again for files that belong before it.
   is_weakly_known = seen.mark.born is none and @seen.status.size < opening_size
   if is_weakly_known and seen.status.size > @seen.status.size { @listings = 0 }
+  news.new_bytes += seen.status.size - @seen.status.size
   (@seen, @misses) = (seen, 0)
+}
+
+fn LogFile.rotation(self) -> Rotation {
+  Rotation { size: @seen.status.size, at: @seen.status.modified }
 }
 
 fn LogFile.count_listing(edit self) {
@@ -62,6 +68,8 @@ fn LogFile.count_listing(edit self) {
 
 // What a survey has found to have happened to a log.
 pub data News {
+  new_bytes: Int = 0,
+  rotations: List<Rotation> = [],
   lost_bytes: Int = 0,    // bytes that were seen, and vanished unread
   has_gap: Bool = false,  // whether bytes may have come and gone without being seen
 }
@@ -79,23 +87,24 @@ pub fn Trail.update(
 ) {
   require sightings.size == @files.size
 
-  for index, sighting in take sightings { @files[index].see(sighting) }
+  for index, sighting in take sightings { @files[index].see(sighting, edit news) }
   @write_off_gone_files(edit news)
 
   // A newcomer goes after the missing files. But one of those that wasn't settled may be the newer
   // of the two, so then the newcomers wait for the next listing, and this one doesn't count.
   if @files.any(file => file.is_missing() and not file.is_settled()) { return }
 
-  for newcomer in take newcomers { @admit(newcomer) }
+  for newcomer in take newcomers { @admit(newcomer, edit news) }
   for edit file in @files { file.count_listing() }
-  @note_complete_files()
+  @note_complete_files(edit news)
 }
 
-fn Trail.admit(edit self, take sighting: Sighting) {
+fn Trail.admit(edit self, take sighting: Sighting, edit news: News) {
   place = @files.find_where(
     file => file.misses == 0 and sighting.rank.is_older_than(file.seen.rank)
   ) else @files.size
   is_late = @files[place..].any(file => file.seen.mark.position > 0)
+  if not is_late { news.new_bytes += sighting.status.size }
   @files.insert(place, LogFile { seen: sighting, role: if is_late { :late } else { :generation } })
 }
 
@@ -116,16 +125,21 @@ fn Trail.write_off_gone_files(edit self, edit news: News) {
 
     file = @files.remove(index)
     news.lost_bytes += file.unread()
-    if file.role is :generation and not file.is_complete { news.has_gap = true }
+    if file.role is :generation and not file.is_complete {
+      news.has_gap = true
+      news.rotations.push(file.rotation())
+    }
   }
 }
 
 // A new file that's still empty shows nothing, since the writer may not have switched to it yet.
-fn Trail.note_complete_files(edit self) {
+fn Trail.note_complete_files(edit self, edit news: News) {
   newest =
     @files.find_last_where(file => file.role is :generation and file.is_settled()) else return
   for edit file in @files[..newest] {
-    if not file.is_missing() { file.is_complete = true }
+    if file.is_missing() or file.is_complete { continue }
+    file.is_complete = true
+    if file.role is :generation { news.rotations.push(file.rotation()) }
   }
 }
 

@@ -69,7 +69,7 @@ test "an older file that turns up after a newer one was begun isn't read" {
 test "a file that goes before its writer was seen to leave it makes a gap" {
   var trail = settled([sighting(:live, "read", read: 4)])
   _ = trail.list([none])
-  expect trail.list([none]) == News { has_gap: true }
+  expect trail.list([none]) is News { has_gap: true, lost_bytes: 0, .. }
 }
 
 test "an older file still goes first if the newer one is missing when it's met" {
