@@ -1,19 +1,4 @@
-import system { FileTime }
-import ./folder { Identity }
-
-fn sighting(rank: Rank, contents: Str, read: Size = 0) -> Sighting {
-  status = Status {
-    identity: Identity { device: 0, inode: 1 },
-    size: contents.size,
-    modified: Moment.epoch(),
-    changed: FileTime.from_seconds(0),
-  }
-
-  excerpt = Excerpt { status, born: none, opening: contents.bytes, bytes: contents.bytes }
-  var mark = Mark.new(excerpt)
-  mark.advance(excerpt, read)
-  Sighting { name: contents, rank, status, mark }
-}
+import ./samples { sighting }
 
 fn Trail.list(edit self, sightings: [Sighting?], newcomers: [Sighting] = []) -> News {
   var news = News {}
