@@ -2,14 +2,22 @@
 import file_details
 import io
 import unix
-import ./folder { Excerpt, Folder, Identity, Status, opening_size }
+import ./folder { Excerpt, Folder, Handle, Identity, Status, opening_size }
 
-pub type LogFolder { path: Path, opened: io.Folder, device: Int }
+pub type LogFolder {
+  path: Path,
+  opened: io.Folder,
+  device: Int,
+  max_held: Size,
+  held: Map<Handle, io.File> = Map(),
+  last_handle: Int = 0,
+}
+  claim @held.size <= @max_held
 
-pub fn LogFolder.open(path: Path) -> LogFolder {
+pub fn LogFolder.open(path: Path, max_held: Size) -> LogFolder {
   opened = io.Folder.open_to_read(path)
   device = file_details.metadata_of(opened).device
-  LogFolder { path, opened, device }
+  LogFolder { path, opened, device, max_held }
 }
 
 pub LogFolder is Folder {
@@ -28,6 +36,20 @@ pub LogFolder is Folder {
   fn excerpt(self, name: Str, start: Size, end: Size) -> Excerpt? fails io.Error {
     @excerpt_of(try @open_file(name), start, end)
   }
+
+  fn hold(edit self, name: Str) -> Handle? fails io.Error {
+    if @held.size >= @max_held { return none }
+    file = try @open_file(name)
+    @last_handle += 1
+    @held[Handle(@last_handle)] = file
+    Handle(@last_handle)
+  }
+
+  fn held_excerpt(self, handle: Handle, start: Size, end: Size) -> Excerpt? fails io.Error {
+    @excerpt_of(@held.get(handle) else panic("a handle was used after it was closed"), start, end)
+  }
+
+  fn keep_only(edit self, handles: Set<Handle>) { @held.retain((handle, _) => handles.has(handle)) }
 }
 
 // Moves to a folder that has replaced this one. While there's none, the old one is still followed.

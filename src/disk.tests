@@ -4,7 +4,7 @@ with Fs, Disk, FileInfo, FileControl = FakeDisk.new()
 
 fn logs() -> LogFolder {
   Fs.files["logs/a.log"] = copy "one\ntwo\n".bytes
-  LogFolder.open("logs")
+  LogFolder.open("logs", max_held: 2)
 }
 
 test "an excerpt has the opening, and what there is of the range" {
@@ -34,5 +34,23 @@ test "a folder that's moved away is followed until another takes its place" {
 
     Fs.files["logs/b.log"] = []
     expect Folder.names() is :listed(after) and after == ["b.log"]
+  }
+}
+
+test "a held file can be read after it's deleted" {
+  with Folder = logs() {
+    handle = Folder.hold("a.log") else panic("there's room")
+    io.remove("logs/a.log")
+    expect Folder.held_excerpt(handle, 0, 99)?.bytes == "one\ntwo\n"
+  }
+}
+
+test "no more files are held than there's room for" {
+  with Folder = logs() {
+    handles = List.filled_by(3, _ => Folder.hold("a.log")).filter_map(handle => handle)
+    expect handles.size == 2 and Fs.open_count() == 3
+
+    Folder.keep_only(Set.of(handles[..1]))
+    expect Fs.open_count() == 2 and Folder.hold("a.log") is not none
   }
 }

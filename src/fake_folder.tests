@@ -3,7 +3,7 @@
 import io
 import random
 import system { FileTime }
-import ./folder { Excerpt, Folder, Identity, Status, opening_size }
+import ./folder { Excerpt, Folder, Handle, Identity, Status, opening_size }
 
 // One system call by the writer or by the program that rotates the logs.
 pub type Step =
@@ -14,7 +14,7 @@ pub type Step =
   | copy_file(Text, Text)
   | truncate(Text)
 
-data Node { bytes: List<u8> = [], born: Int, changed: Int, modified: Moment }
+data Node { bytes: List<u8> = [], born: Int, changed: FileTime, modified: Moment }
 
 pub shared type FakeFolder {
   pub has_birth_times: Bool = true,
@@ -26,6 +26,8 @@ pub shared type FakeFolder {
   pub rng: random.Rng = random.new(1),
   pub inodes: Map<Text, Int> = Map(),
   pub nodes: Map<Int, Node> = Map(),
+  pub held: Map<Handle, Int> = Map(),
+  pub last_handle: Int = 0,
   pub step_count: Int = 0,
 }
 
@@ -37,9 +39,9 @@ pub fn FakeFolder.apply(edit self, step: Step) {
     :rename(from, to) => {
       inode = @inodes.swap_remove(from) else return
       @inodes[to] = inode
-      @nodes[inode].changed = @step_count
+      @nodes[inode].changed = @change_time()
     }
-    :remove(name) => _ = @inodes.swap_remove(name)
+    :remove(name) => @nodes[@inodes.swap_remove(name) else return].changed = @change_time()
     :copy_file(from, to) => @rewrite(to, @contents(from))
     :truncate(name) => @rewrite(name, [])
   }
@@ -65,14 +67,17 @@ pub fn FakeFolder.rotate(edit self, label: Str, kept: Size) {
   for step in rotation(label, kept) { @apply(step) }
 }
 
+// Each step has a time of its own.
+fn FakeFolder.change_time(self) -> FileTime { FileTime.from_seconds(@now.seconds(), @step_count) }
+
 // Makes the file if it's missing, with the lowest inode number that's free.
 fn FakeFolder.inode_of(edit self, name: Str) -> Int {
   if not @inodes.has(name) {
-    in_use = Set.of(@inodes.values())
+    in_use = Set.of(@inodes.values() + @held.values())
     var inode = 1
     while in_use.has(inode) { inode += 1 }
     @inodes[name] = inode
-    @nodes[inode] = Node { born: @step_count, changed: @step_count, modified: @now }
+    @nodes[inode] = Node { born: @step_count, changed: @change_time(), modified: @now }
   }
 
   @inodes[name]
@@ -85,7 +90,7 @@ fn FakeFolder.contents(edit self, name: Str) -> List<u8> {
 
 fn FakeFolder.rewrite(edit self, name: Str, take bytes: List<u8>) {
   inode = @inode_of(name)
-  @nodes[inode] = Node { bytes, born: @nodes[inode].born, changed: @step_count, modified: @now }
+  @nodes[inode] = Node { bytes, born: @nodes[inode].born, changed: @change_time(), modified: @now }
 }
 
 fn FakeFolder.let_writer_act(edit self) {
@@ -102,7 +107,7 @@ fn FakeFolder.excerpt_of(self, inode: Int, start: Size, end: Size) -> Excerpt {
       identity: Identity { device: 0, inode },
       size,
       modified: node.modified,
-      changed: FileTime.from_nanos(node.changed),
+      changed: node.changed,
     },
     born: if @has_birth_times { node.born } else { none },
     opening: copy node.bytes.first_items(opening_size),
@@ -128,4 +133,18 @@ pub FakeFolder is Folder {
     if @denied.has(name) { fail io.Error { path: name, reason: :denied } }
     @excerpt_of(try @inodes.get(name), start, end)
   }
+
+  fn hold(edit self, name: Str) -> Handle? fails io.Error {
+    @let_writer_act()
+    @last_handle += 1
+    @held[Handle(@last_handle)] = try @inodes.get(name)
+    Handle(@last_handle)
+  }
+
+  fn held_excerpt(edit self, handle: Handle, start: Size, end: Size) -> Excerpt? fails io.Error {
+    @let_writer_act()
+    @excerpt_of(@held[handle], start, end)
+  }
+
+  fn keep_only(edit self, handles: Set<Handle>) { @held.retain((handle, _) => handles.has(handle)) }
 }

@@ -1,15 +1,15 @@
 // Works out which of a log's files is which, while they may be getting renamed.
-import ./folder { Excerpt, Folder, Status }
+import ./folder { Excerpt, Folder, Handle, Status }
 import ./mark { Mark }
 import ./names { Rank }
-import ./trail { LogFile, Sighting }
+import ./trail { Finding, LogFile, Sighting }
 
 // The log was rotated during the search, so what was found can't be trusted.
 pub data Disturbed {}
 
-// - `sightings`: where each known file is, or none if it wasn't found.
+// - `known`: what became of each known file.
 // - `newcomers`: the other files, from the oldest.
-pub data Findings { sightings: List<Sighting?>, newcomers: List<Sighting> }
+pub data Findings { known: List<Finding>, newcomers: List<Sighting> }
 
 data Entry { name: Text, rank: Rank, status: Status }
 
@@ -17,12 +17,16 @@ data Entry { name: Text, rank: Rank, status: Status }
 pub fn find_files(label: Str, listed: [Text], known: [LogFile]) -> Findings {
   entries = look_up(label, listed)
   var unclaimed = Map.of(entries, entry => (entry.status.identity, entry))
-  var sightings = List<Sighting?>.filled(known.size, none)
+  var findings = List.filled(known.size, Finding.not_found)
 
   // A missing file and the one that took its inode can both be known, so the newer asks first.
   for index, file in reverse known {
-    entry = unclaimed.get(file.seen.mark.identity) else continue
-    sightings[index] = recognize(file, entry) else continue
+    entry = unclaimed.get(file.seen.mark.identity) else {
+      if look_through_handle(file) is some(seen) { findings[index] = :only_held(seen) }
+      continue
+    }
+
+    findings[index] = :listed(recognize(file, entry) else continue)
     _ = unclaimed.swap_remove(file.seen.mark.identity)
   }
 
@@ -34,7 +38,7 @@ pub fn find_files(label: Str, listed: [Text], known: [LogFile]) -> Findings {
     fail Disturbed {}
   }
 
-  Findings { sightings, newcomers }
+  Findings { known: findings, newcomers }
 }
 
 // Returns the log's files, from the oldest. They're looked up from the newest, which is the way
@@ -86,11 +90,22 @@ fn recognize(file: LogFile, entry: Entry) -> Sighting? {
   is_untouched = entry.name == file.seen.name and entry.status == file.seen.status
   if is_untouched and not file.is_in_doubt() { return file.seen }
 
+  mark = file.seen.mark
+  sighting_of(file, look_inside(entry, mark.excerpt_start(), mark.position), entry.name, entry.rank)
+}
+
+fn look_through_handle(file: LogFile) -> Sighting? {
+  handle = try file.handle
+  mark = file.seen.mark
+  excerpt = try Folder.held_excerpt(handle, mark.excerpt_start(), mark.position)
+  sighting_of(file, excerpt, file.seen.name, file.seen.rank)
+}
+
+fn sighting_of(file: LogFile, excerpt: Excerpt, name: Str, rank: Rank) -> Sighting? {
+  if not file.recognizes(excerpt, name, rank) { return none }
   var mark = file.seen.mark
-  excerpt = look_inside(entry, mark.excerpt_start(), mark.position)
-  if not file.recognizes(excerpt, entry.name, entry.rank) { return none }
   mark.refresh(excerpt)
-  Sighting { name: entry.name, rank: entry.rank, status: excerpt.status, mark }
+  Sighting { name, rank, status: excerpt.status, mark }
 }
 
 fn meet(entry: Entry) -> Sighting {
@@ -109,6 +124,7 @@ fn look_inside(entry: Entry, start: Size, end: Size) -> Excerpt {
 pub fn read_on(label: Str, file: LogFile, end: Size) -> Excerpt? {
   claim if succeeds and result is some(excerpt) { file.seen.mark.recognizes(excerpt) }
 
+  if file.handle is some(handle) { return read_held(file, handle, end) }
   if read_as(file, file.seen.name, file.seen.rank, end) is some(excerpt) { return excerpt }
   entries = look_up(label, [file.seen.name])
   entry = try entries.first_where(entry => entry.status.identity == file.seen.mark.identity)
@@ -118,4 +134,16 @@ pub fn read_on(label: Str, file: LogFile, end: Size) -> Excerpt? {
 fn read_as(file: LogFile, name: Str, rank: Rank, end: Size) -> Excerpt? {
   excerpt = try Folder.excerpt(name, file.seen.mark.excerpt_start(), end)
   if file.recognizes(excerpt, name, rank) { excerpt } else { none }
+}
+
+fn read_held(file: LogFile, handle: Handle, end: Size) -> Excerpt? {
+  excerpt = try Folder.held_excerpt(handle, file.seen.mark.excerpt_start(), end)
+  if file.recognizes(excerpt, file.seen.name, file.seen.rank) { excerpt } else { none }
+}
+
+// Returns none if the file is no longer where the survey saw it.
+pub fn hold(file: LogFile) -> Handle? {
+  handle = try Folder.hold(file.seen.name)
+  _ = try read_held(file, handle, file.seen.mark.position)
+  handle
 }

@@ -16,7 +16,7 @@ test "a renamed file is found again, even from a listing that's out of date" {
   for _ in 0..2 { Folder.rotate("a", kept: 5) }
 
   findings = find_files("a", ["a.log"], known)
-  expect findings.sightings[0]?.name == "a.log.2"
+  expect findings.known[0] is :listed(seen) and seen.name == "a.log.2"
   expect names_of(findings.newcomers) == "a.log.1 a.log"
   expect read_on("a", known[0], 4)?.bytes == "one\n"
 }
@@ -30,7 +30,7 @@ test "a new file with an old one's inode is a newcomer" {
 
   findings = find_files("a", ["a.log"], known)
   expect findings.newcomers[0].status.identity == known[0].seen.status.identity
-  expect findings.sightings == [none] and read_on("a", known[0], 4) is none
+  expect findings.known == [:not_found] and read_on("a", known[0], 4) is none
 }
 
 test "a file with two names is one file" {
@@ -50,11 +50,11 @@ test "rotations during a search never hide a numbered file" (seed: u32) {
   listed = Folder.inodes.keys()
   for step in rotation("a", 9) + rotation("a", 9) { Folder.pending.push_back(step) }
   findings = find_files("a", listed, known) catch Disturbed(_) { return }
-  expect findings.sightings.all(sighting => sighting is not none)
+  expect findings.known.all(finding => finding is :listed(_))
 }
 
 test "two known files are never found in one" {
   Folder.write("a.log", "")
   findings = find_files("a", ["a.log"], first_files() + first_files())
-  expect findings.sightings.map(sighting => sighting is not none) == [false, true]
+  expect findings.known.map(finding => finding is :listed(_)) == [false, true]
 }

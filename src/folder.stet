@@ -23,6 +23,9 @@ pub data Excerpt {
   bytes: List<u8>,    // as much of the range that was asked for as it has
 }
 
+// A file that's kept open. It can still be read after it's deleted, and keeps its inode till then.
+pub type Handle = distinct Int
+
 // Only regular files count. For anything else, or for nothing, an answer is none.
 pub port Folder {
   // A file that's renamed during a listing may be left out of it.
@@ -31,4 +34,11 @@ pub port Folder {
 
   // The file is only open during the call. It's also none if the file shrinks meanwhile.
   excerpt(name: Str, start: Size, end: Size) -> Excerpt? fails io.Error
+
+  // It's also none if no handle is spare.
+  hold(name: Str) -> Handle? fails io.Error
+  held_excerpt(handle: Handle, start: Size, end: Size) -> Excerpt? fails io.Error
+
+  // Closes all the other handles, so that one that has been forgotten can't leak.
+  keep_only(handles: Set<Handle>)
 }

@@ -40,7 +40,7 @@ pub fn FollowedLog.survey(edit self, listed: [Text]) {
     }
 
     @problem = none
-    @trail.update(findings.sightings, findings.newcomers, edit @news)
+    @trail.update(findings.known, findings.newcomers, edit @news)
     return
   }
 }
@@ -50,20 +50,20 @@ pub fn FollowedLog.finish_survey(edit self, now: Moment) {
   news = replace(edit @news, News {})
   seconds = (now - (@surveyed_at else now)).float_seconds()
   @surveyed_at = now
+  @trail.stop_waiting(now)
 
+  for rotation in news.rotations { @habits.learn_rotation(rotation) }
+  unseen = @estimate_unseen(news, seconds)
   @tally.lost_bytes += news.lost_bytes
+  @tally.suspected_bytes += unseen
+  if news.gap is not none { @tally.gaps += 1 }
   if news.lost_bytes > 0 {
     Log.line("manylogs: {@label}: lost {news.lost_bytes} unread bytes")
   }
 
-  unseen = if news.has_gap { @estimate_unseen(news, seconds) } else { 0 }
-  if news.has_gap { @tally.gaps += 1 }
-  @tally.suspected_bytes += unseen
   if unseen > 0 {
     Log.line("manylogs: {@label}: may have missed about {unseen} bytes")
   }
-
-  for rotation in news.rotations { @habits.learn_rotation(rotation) }
 
   // Nothing can be learned from the first survey, or across a clock that was set back.
   read = @tally.read_bytes - replace(edit @read_before_survey, copy @tally.read_bytes)
@@ -75,13 +75,25 @@ pub fn FollowedLog.finish_survey(edit self, now: Moment) {
 
 // What the log would have written at its usual pace, less what it was seen to write.
 fn FollowedLog.estimate_unseen(self, news: News, seconds: F64) -> Int {
+  gap = news.gap else return 0
   shortfall = @habits.bytes_per_second() * seconds - F64(news.new_bytes)
+
+  // A shortfall that's too small to be a whole file is only the pace's wobble.
+  if gap is :after_file and shortfall < (@habits.full_size else 0.0) / 2.0 { return 0 }
   shortfall.round().to_int_clamped(0, max_estimate)
 }
 
 fn FollowedLog.note_problem(edit self, error: io.Error) {
   if @problem is none { Log.line("manylogs: {error}") }
   @problem = error.unquoted()
+}
+
+// Keeps the file at this index open, if it's still where it was.
+pub fn FollowedLog.hold(edit self, index: Size) {
+  if @trail.files[index].handle is not none { return }
+  @trail.files[index].handle = finder.hold(@trail.files[index]) catch error {
+    return @note_problem(error)
+  }
 }
 
 pub fn FollowedLog.is_in_doubt(self) -> Bool { @trail.files.any(file => file.is_in_doubt()) }

@@ -167,3 +167,52 @@ test "a log's habits are learned as it's followed, and give an estimate of what 
   expect log.tally.gaps == 1 and log.tally.suspected_bytes == 290
   expect Log.lines == ["manylogs: a: may have missed about 290 bytes"]
 }
+
+test "a held file is read to its end after it's deleted, and is then let go" {
+  Folder.has_birth_times = each(true, false)
+  var log = log_a()
+  Folder.write("a.log", "one\n")
+  expect log.catch_up() == "one"
+  log.hold(0)
+
+  Folder.write("a.log", "two\n")
+  Folder.rotate("a", kept: 0)
+  Folder.write("a.log", "three\n")
+  expect log.catch_up() == "two three"
+  expect log.catch_up() == "" and log.trail.files.size == 1
+  expect log.tally == Tally { read_bytes: 14, gaps: 1 } and Log.lines.is_empty()
+}
+
+test "a held file leaves no gap if the next one was known" {
+  var log = log_a()
+  Folder.write("a.log.1", "one\n")
+  Folder.write("a.log", "")
+  log.survey_twice()
+  log.hold(0)
+
+  Folder.apply(:remove("a.log.1"))
+  expect log.catch_up() == "one" and log.tally.gaps == 0
+}
+
+test "a deleted file with no successor is let go after a quiet minute" {
+  var log = log_a()
+  Folder.write("a.log", "last wor")
+  log.survey_twice()
+  log.hold(0)
+  Folder.apply(:remove("a.log"))
+
+  Folder.now += 59s
+  expect log.catch_up() == ""
+  Folder.now += 2s
+  expect log.catch_up() == "last wor"
+  expect log.catch_up() == "" and log.trail.files.is_empty()
+}
+
+test "a file that was replaced after the survey isn't held in the old one's place" {
+  var log = log_a()
+  Folder.write("a.log", "one\n")
+  log.survey_twice()
+  Folder.rotate("a", kept: 0)
+  log.hold(0)
+  expect log.trail.files[0].handle is none
+}

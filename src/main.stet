@@ -29,7 +29,7 @@ type Interval = Duration where it >= 1ms, "has to be at least 1ms"
 const stop_grace = 10s
 
 fn follow(options: Options) {
-  with Folder = LogFolder.open(options.folder.path()) {
+  with Folder = LogFolder.open(options.folder.path(), max_held: 0) {
     follower = Follower.new(Settings { interval: options.interval })
     var service = Service.new(follower, options.account?.path())
     if options.once { service.run_once() } else { service.run() }

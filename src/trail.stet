@@ -1,5 +1,5 @@
 // The files that one log has been written to, and the order to read them in.
-import ./folder { Excerpt, Status, opening_size }
+import ./folder { Excerpt, Handle, Status, opening_size }
 import ./habits { Rotation }
 import ./mark { Mark }
 import ./names { Rank }
@@ -8,6 +8,10 @@ import ./names { Rank }
 // believe that a file has gone, or that there's nothing unknown before it.
 const listings_to_be_sure = 2
 
+// How long to wait for more in a deleted file that's held, if no newer file shows that the writer
+// has left it. Holding it keeps its disk space in use.
+const patience = 1m
+
 pub type Role =
   | generation  // It's read in its turn.
   | late        // It turned up after a newer file had been begun, so it's never read.
@@ -15,12 +19,19 @@ pub type Role =
 // Where a survey found a file, and in what state.
 pub data Sighting { name: Text, rank: Rank, status: Status, mark: Mark }
 
+pub type Finding =
+  | listed(Sighting)
+  | only_held(Sighting)  // It has no name in the folder, so its name and rank are its last ones.
+  | not_found
+
 pub data LogFile {
   seen: Sighting,
+  handle: Handle? = none,
   role: Role = :generation,
   listings: Size = 0,         // how many listings have shown it with something in it
   misses: Size = 0,           // how many listings in a row haven't shown it
   is_complete: Bool = false,  // whether its size was seen after the writer had left it
+  was_newest: Bool = false,   // whether no newer file was known when it was first missed
   stalled_at: Size = 0,       // a size at which only half a line was left to read
 }
 
@@ -28,10 +39,24 @@ pub fn LogFile.unread(self) -> Int { @seen.status.size - @seen.mark.position }
 
 pub fn LogFile.is_settled(self) -> Bool { @listings >= listings_to_be_sure }
 
-fn LogFile.is_missing(self) -> Bool { @misses > 0 }
+fn LogFile.is_missing(self) -> Bool { @misses > 0 and @handle is none }
+
+// Returns whether only its handle keeps the file within reach.
+pub fn LogFile.is_pinned(self) -> Bool { @misses > 0 and @handle is not none }
+
+// Gives up the handle of a file that can be opened again.
+pub fn LogFile.release(edit self) {
+  claim if old @misses > 0 { @handle == old @handle }
+
+  if not @is_pinned() { @handle = none }
+}
 
 // Returns whether another listing is needed before reading can go on.
-pub fn LogFile.is_in_doubt(self) -> Bool { @is_missing() or (@listings > 0 and not @is_settled()) }
+pub fn LogFile.is_in_doubt(self) -> Bool {
+  @is_missing() or @misses == 1 or (@listings > 0 and not @is_settled())
+}
+
+fn LogFile.may_be_mistaken(self) -> Bool { @seen.mark.born is none and @handle is none }
 
 // A file that's shorter than it was has been rewritten. Without a birth time, a new file that
 // begins like the old one might still pass for it, but then its name can give it away: a rotation
@@ -40,22 +65,23 @@ pub fn LogFile.recognizes(self, excerpt: Excerpt, name: Str, rank: Rank) -> Bool
   claim if result { @seen.mark.recognizes(excerpt) }
 
   is_suspect =
-    excerpt.born is none and name != @seen.name and (rank is :live or @seen.status.size == 0)
+    @may_be_mistaken() and name != @seen.name and (rank is :live or @seen.status.size == 0)
   not is_suspect and excerpt.status.size >= @seen.status.size and @seen.mark.recognizes(excerpt)
 }
 
-fn LogFile.see(edit self, take sighting: Sighting?, edit news: News) {
-  seen = take sighting else {
-    @misses += 1
+fn LogFile.see(edit self, take finding: Finding, edit news: News) {
+  @misses = if finding is :listed(_) { 0 } else { @misses + 1 }
+  :listed(seen) | :only_held(seen) = take finding else {
+    @handle = none  // If it was held, it has been rewritten.
     return
   }
 
   // With no birth time and only a short opening to go by, a file that has grown may be a later one
   // with the same inode. So look again for files that belong before it.
-  is_weakly_known = seen.mark.born is none and @seen.status.size < opening_size
+  is_weakly_known = @may_be_mistaken() and @seen.status.size < opening_size
   if is_weakly_known and seen.status.size > @seen.status.size { @listings = 0 }
   news.new_bytes += seen.status.size - @seen.status.size
-  (@seen, @misses) = (seen, 0)
+  @seen = seen
 }
 
 fn LogFile.rotation(self) -> Rotation {
@@ -63,36 +89,42 @@ fn LogFile.rotation(self) -> Rotation {
 }
 
 fn LogFile.count_listing(edit self) {
-  if @misses == 0 and @seen.status.size > 0 and not @is_settled() { @listings += 1 }
+  if not @is_missing() and @seen.status.size > 0 and not @is_settled() { @listings += 1 }
 }
+
+// Where bytes may have come and gone without being seen.
+pub type Gap =
+  | after_file  // A held file was read to its end, but whole files may have followed it.
+  | in_file     // A file vanished before its writer was seen to leave it.
 
 // What a survey has found to have happened to a log.
 pub data News {
   new_bytes: Int = 0,
   rotations: List<Rotation> = [],
-  lost_bytes: Int = 0,    // bytes that were seen, and vanished unread
-  has_gap: Bool = false,  // whether bytes may have come and gone without being seen
+  lost_bytes: Int = 0,  // bytes that were seen, and vanished unread
+  gap: Gap? = none,
 }
 
 // The files are in order, from the oldest.
 pub data Trail { files: List<LogFile> = [] }
 
-// Takes in one listing. `sightings` has an item for each known file, and `newcomers` are the other
+// Takes in one listing. `findings` has an item for each known file, and `newcomers` are the other
 // files, from the oldest.
 pub fn Trail.update(
   edit self,
-  take sightings: List<Sighting?>,
+  take findings: List<Finding>,
   take newcomers: List<Sighting>,
   edit news: News,
 ) {
-  require sightings.size == @files.size
+  require findings.size == @files.size
 
-  for index, sighting in take sightings { @files[index].see(sighting, edit news) }
+  for index, finding in take findings { @files[index].see(finding, edit news) }
+  @note_deleted_held_files(edit news)
   @write_off_gone_files(edit news)
 
   // A newcomer goes after the missing files. But one of those that wasn't settled may be the newer
   // of the two, so then the newcomers wait for the next listing, and this one doesn't count.
-  if @files.any(file => file.is_missing() and not file.is_settled()) { return }
+  if @files.any(file => file.misses == 1 and not file.is_settled()) { return }
 
   for newcomer in take newcomers { @admit(newcomer, edit news) }
   for edit file in @files { file.count_listing() }
@@ -108,13 +140,33 @@ fn Trail.admit(edit self, take sighting: Sighting, edit news: News) {
   @files.insert(place, LogFile { seen: sighting, role: if is_late { :late } else { :generation } })
 }
 
-fn LogFile.is_gone(self) -> Bool { @misses >= listings_to_be_sure }
+// Files are deleted from the oldest. So while the newest known one is there, so are all after it.
+fn Trail.note_deleted_held_files(edit self, edit news: News) {
+  newest = @files.size - 1
+  for index, edit file in @files {
+    if file.misses == 1 { file.was_newest = index == newest }
+    if file.is_pinned() and file.misses == listings_to_be_sure and file.was_newest {
+      news.gap = news.gap else :after_file
+    }
+  }
+}
+
+fn LogFile.is_gone(self) -> Bool {
+  @misses >= listings_to_be_sure and (@handle is none or (@is_complete and @unread() == 0))
+}
 
 fn Trail.write_off_gone_files(edit self, edit news: News) {
   // No byte that has been seen is forgotten: it's still waiting, or else it's counted as lost.
   claim @files.sum(file => file.seen.status.size - file.seen.mark.position) + news.lost_bytes
     == (old @files).sum(file => file.seen.status.size - file.seen.mark.position)
       + old news.lost_bytes
+
+  // A file that's held isn't let go while it has unread bytes.
+  claim every file in old @files {
+    if file.handle is not none and file.seen.mark.position < file.seen.status.size {
+      @files.has(file)
+    }
+  }
 
   var index = 0
   while index < @files.size {
@@ -126,7 +178,7 @@ fn Trail.write_off_gone_files(edit self, edit news: News) {
     file = @files.remove(index)
     news.lost_bytes += file.unread()
     if file.role is :generation and not file.is_complete {
-      news.has_gap = true
+      news.gap = :in_file
       news.rotations.push(file.rotation())
     }
   }
@@ -143,21 +195,32 @@ fn Trail.note_complete_files(edit self, edit news: News) {
   }
 }
 
+// Takes a deleted file for complete once it has been quiet for long.
+pub fn Trail.stop_waiting(edit self, now: Moment) {
+  for edit file in @files {
+    is_deleted = file.is_pinned() and file.misses >= listings_to_be_sure
+    if is_deleted and now - file.seen.status.changed.moment() >= patience {
+      file.is_complete = true
+    }
+  }
+}
+
 pub fn Trail.unread(self, role: Role) -> Int {
   @files.sum(file => if file.role == role { file.unread() } else { 0 })
 }
 
 fn LogFile.holds_up_newer_files(self) -> Bool {
-  @role is :generation and (@unread() > 0 or @is_missing())
+  @role is :generation and (@unread() > 0 or (@is_missing() and not @is_complete))
 }
 
 // Returns the index of the file to read from now, or none if the log has to wait.
 pub fn Trail.next_to_read(self) -> Size? {
-  // Nothing is read while an older file has unread bytes, or can't be found.
+  // Nothing is read while an older file has unread bytes, or may have and can't be found.
   claim if result is some(next) {
     next < @files.size and every older in @files[..next] {
       older.role is not :generation
-        or (older.misses == 0 and older.seen.mark.position >= older.seen.status.size)
+        or (older.seen.mark.position >= older.seen.status.size
+          and (older.is_complete or older.misses == 0 or older.handle is not none))
     }
   }
 

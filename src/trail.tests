@@ -2,7 +2,13 @@ import ./samples { sighting }
 
 fn Trail.list(edit self, sightings: [Sighting?], newcomers: [Sighting] = []) -> News {
   var news = News {}
-  @update(sightings, newcomers, edit news)
+  findings = sightings.map(sighting => if sighting is some(seen) {
+    Finding.listed(seen)
+  } else {
+    :not_found
+  })
+
+  @update(findings, newcomers, edit news)
   news
 }
 
@@ -54,7 +60,7 @@ test "an older file that turns up after a newer one was begun isn't read" {
 test "a file that goes before its writer was seen to leave it makes a gap" {
   var trail = settled([sighting(:live, "read", read: 4)])
   _ = trail.list([none])
-  expect trail.list([none]) is News { has_gap: true, lost_bytes: 0, .. }
+  expect trail.list([none]) is News { gap: some(:in_file), lost_bytes: 0, .. }
 }
 
 test "an older file still goes first if the newer one is missing when it's met" {
