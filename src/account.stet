@@ -9,6 +9,7 @@ table Column       | is_in_summary: Bool {
   lost_bytes       | true
   gaps             | true
   suspected_bytes  | true
+  held_files       | false
   bytes_per_second | false
   rotation_seconds | false
 }
@@ -23,6 +24,7 @@ fn Column.of(self, log: FollowedLog) -> Int {
     :lost_bytes => log.tally.lost_bytes
     :gaps => log.tally.gaps
     :suspected_bytes => log.tally.suspected_bytes
+    :held_files => log.trail.files.count(file => file.handle is not none)
     :bytes_per_second => whole(log.habits.bytes_per_second())
     :rotation_seconds => whole(log.habits.period_seconds else 0.0)
   }

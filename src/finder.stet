@@ -102,7 +102,7 @@ fn look_through_handle(file: LogFile) -> Sighting? {
 }
 
 fn sighting_of(file: LogFile, excerpt: Excerpt, name: Str, rank: Rank) -> Sighting? {
-  if not file.recognizes(excerpt, name, rank) { return none }
+  if not file.recognizes(excerpt, rank) { return none }
   var mark = file.seen.mark
   mark.refresh(excerpt)
   Sighting { name, rank, status: excerpt.status, mark }
@@ -133,12 +133,12 @@ pub fn read_on(label: Str, file: LogFile, end: Size) -> Excerpt? {
 
 fn read_as(file: LogFile, name: Str, rank: Rank, end: Size) -> Excerpt? {
   excerpt = try Folder.excerpt(name, file.seen.mark.excerpt_start(), end)
-  if file.recognizes(excerpt, name, rank) { excerpt } else { none }
+  if file.recognizes(excerpt, rank) { excerpt } else { none }
 }
 
 fn read_held(file: LogFile, handle: Handle, end: Size) -> Excerpt? {
   excerpt = try Folder.held_excerpt(handle, file.seen.mark.excerpt_start(), end)
-  if file.recognizes(excerpt, file.seen.name, file.seen.rank) { excerpt } else { none }
+  if file.recognizes(excerpt, file.seen.rank) { excerpt } else { none }
 }
 
 // Returns none if the file is no longer where the survey saw it.

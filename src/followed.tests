@@ -216,3 +216,17 @@ test "a file that was replaced after the survey isn't held in the old one's plac
   log.hold(0)
   expect log.trail.files[0].handle is none
 }
+
+test "without birth times, an empty old file's place isn't taken by a later one with its inode" {
+  Folder.has_birth_times = false
+  var log = log_a()
+  Folder.write("a.log.1", "")
+  Folder.write("a.log", "one\n")
+  log.survey_twice()
+  log.hold(1)
+
+  Folder.rotate("a", kept: 1)
+  Folder.write("a.log", "two\n")
+  Folder.rotate("a", kept: 1)
+  expect Folder.inodes["a.log.1"] == 1 and "{log.catch_up()} {log.catch_up()}".trim() == "one two"
+}

@@ -2,6 +2,7 @@
 import io
 import ./folder { Folder }
 import ./followed { FollowedLog }
+import ./holds
 import ./names
 import ./rota { Rota }
 
@@ -9,6 +10,7 @@ import ./rota { Rota }
 const max_listings = 3
 
 pub data Settings {
+  max_held: Size = 0,       // how many files may be kept open
   interval: Duration = 1s,  // from one survey to the next
   turn_size: Size = 65536,  // the most bytes that a log gets read before the next log's turn
 }
@@ -37,6 +39,7 @@ pub fn Follower.survey(edit self) {
 
   now = Clock.now()
   for edit log in @logs { log.finish_survey(now) }
+  holds.rearrange(edit @logs, @settings.max_held, @settings.interval, now)
   @rota.reset(@logs.map(log => log.wants_turn()))
 }
 

@@ -1,6 +1,8 @@
+import system { FakeLog }
+import tasks
 import ./fake_folder { FakeFolder }
 
-with Folder = FakeFolder {}
+with Folder = FakeFolder {}, Log = FakeLog.new()
 
 fn Follower.next_text(edit self) -> Text { @next_lines().utf8_lossy() }
 
@@ -25,4 +27,49 @@ test "a quiet scooter waits for one turn of a chatty one, even if that never end
     before = stream.cut_text("quiet\tstill here\n")
     expect before.1 is not none and before.0.count("123456789") <= 10
   }
+}
+
+// Lets a second pass, in which each log gets a line, and those that are due are rotated first.
+fn live_one_second(second: Int, logs: [(Text, Int, Size)]) {
+  _ = tasks.sleep(1s)
+  Folder.now = Clock.now()
+  for (label, period, kept) in logs {
+    Folder.write("{label}.log", "before\n")
+    if second % period == 0 { Folder.rotate(label, kept) }
+    Folder.write("{label}.log", "after\n")
+  }
+}
+
+test "the handles go to the logs that would lose lines without them" {
+  // Each is (label, seconds between rotations, old files kept). Only the last two are in danger.
+  var logs: List<(Text, Int, Size)> = List.filled_by(20, i => ("safe{i}", 7 + i, 2))
+  logs.extend([("brief1", 3, 0), ("brief2", 5, 0)])
+
+  for max_held in [0, 2] {
+    for name in Folder.inodes.keys() { Folder.apply(:remove(name)) }
+    var follower = Follower.new(Settings { max_held }), lines = 0
+    for second in 1..=90 {
+      live_one_second(second, logs)
+      follower.survey()
+      stream = follower.next_text()
+      if second > 60 { lines += stream.count("\n") }  // The first minute is for learning.
+      expect Folder.held.size <= max_held
+    }
+
+    lost = 30 * 2 * logs.size - lines
+    expect lost == if max_held == 0 { 30 / 3 + 30 / 5 } else { 0 }
+  }
+}
+
+test "a log that's never caught up with keeps its deleted files, but only half of the handles" {
+  var follower = Follower.new(Settings { max_held: 4 })
+  for second in 1..=10 {
+    live_one_second(second, [("chatty", 1, 0), ("b", 99, 0), ("c", 99, 0)])
+    follower.survey()
+  }
+
+  held =
+    follower.logs.map(log => (log.label, log.trail.files.count(file => file.handle is not none)))
+  expect held == [("b", 1), ("c", 1), ("chatty", 2)] and Folder.held.size == 4
+  expect follower.next_text().count("chatty\t") == 5  // These are two held files and the live one.
 }

@@ -7,11 +7,13 @@ import sockets
 import ./disk { LogFolder }
 import ./folder { Folder }
 import ./follower { Follower, Settings }
+import ./limit
 import ./service { Service }
 
 // Follows every NAME.log in a folder across its rotations, and prints each line after its NAME.
 data Options {
   folder: cli.File,
+  max_open: MaxOpen = 256,  // the most files to have open at once, counting the standard streams
   interval: Interval = 1s,  // how long to wait between surveys of the folder
   account: cli.File?,       // keep a table of each log's backlog and losses in FILE
   once: Bool,               // print what's there now, and exit
@@ -19,18 +21,21 @@ data Options {
 
 Options is cli.Cli {
   folder as "FOLDER"
+  max_open as "--max-open N"
   interval as "--interval DURATION"
   account as "--account FILE"
 }
 
+type MaxOpen = Int where 1 <= it <= 1 << 30
 type Interval = Duration where it >= 1ms, "has to be at least 1ms"
 
 // How long a stop may take, as when nobody is reading the stream, before the process is killed.
 const stop_grace = 10s
 
 fn follow(options: Options) {
-  with Folder = LogFolder.open(options.folder.path(), max_held: 0) {
-    follower = Follower.new(Settings { interval: options.interval })
+  max_held = limit.enforce(options.max_open)
+  with Folder = LogFolder.open(options.folder.path(), max_held) {
+    follower = Follower.new(Settings { max_held, interval: options.interval })
     var service = Service.new(follower, options.account?.path())
     if options.once { service.run_once() } else { service.run() }
     service.finish()

@@ -6,7 +6,12 @@ import server/scenarios {
 with scenarios
 
 fn with_logs(scene: fn()) {
-  files = [("logs/a.log.1", "one\n"), ("logs/a.log", "two\n"), ("logs/b.log", "hello\n")]
+  files = [
+    ("logs/a.log.1", "one\n"),
+    ("logs/a.log", "two\n"),
+    ("logs/b.log", "hello\n"),
+    ("/proc/self/fd/0", ""),
+  ]
   scenarios.run(main, autostart: false, files: files.map(x => (x.0, x.1.bytes)), scene)
 }
 
@@ -78,5 +83,12 @@ test "an account that can't be saved is reported once, and doesn't stop the stre
     wait(5s)
     expect process.stdout() == first_lines and process.stderr().lines().size == 1
     expect process.exit_code() is none
+  })
+}
+
+test "a limit that leaves no room to run is refused, and the lowest one works" {
+  with_logs(() => {
+    expect run_command("logs --max-open 5").stderr.contains("too low: it takes 6 to run")
+    expect run_command("logs --max-open 6 --once").stdout == first_lines
   })
 }

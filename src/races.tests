@@ -9,6 +9,7 @@ with Folder = FakeFolder {}, Log = FakeLog.new()
 
 type Style = numbered | stamped
 type Kept = Int where 0 <= it <= 3
+type MaxHeld = Int where 0 <= it <= 6
 type Pace = Int where 1 <= it <= 9  // how busy the writers are, next to the follower
 
 const rotations = 8
@@ -53,6 +54,7 @@ fn follow(edit follower: Follower, edit rng: random.Rng) -> Text {
   var stream = List<u8>()
   while not Folder.pending.is_empty() {
     follower.survey()
+    expect Folder.held.size <= follower.settings.max_held
     for _ in 0..rng.below(4) { stream.append(follower.next_lines()) }
   }
 
@@ -73,8 +75,15 @@ fn numbers_of(scooter: Scooter, stream: Str) -> List<Int> {
   })
 }
 
-fn play(seed: u32, pace: Pace, style: Style, kept: Size, check: fn(Scooter, [Int], Follower)) {
-  var rng = random.new(seed), follower = Follower.new(Settings { turn_size: 16 })
+fn play(
+  seed: u32,
+  pace: Pace,
+  max_held: MaxHeld,
+  style: Style,
+  kept: Size,
+  check: fn(Scooter, [Int], Follower),
+) {
+  var rng = random.new(seed), follower = Follower.new(Settings { max_held, turn_size: 16 })
   var scooters = ["a", "b", "c"].map(label => Scooter { label, style, kept })
   for edit scooter in scooters {
     for step in scooter.write("{scooter.label}.log") { Folder.apply(step) }
@@ -91,11 +100,12 @@ fn play(seed: u32, pace: Pace, style: Style, kept: Size, check: fn(Scooter, [Int
 test "if no file is deleted, every line comes out once and in order" (
   seed: u32,
   pace: Pace,
+  max_held: MaxHeld,
   style: Style,
   has_birth_times: Bool,
 ) {
   Folder.has_birth_times = has_birth_times
-  play(seed, pace, style, kept: rotations, (scooter, numbers, _) => {
+  play(seed, pace, max_held, style, kept: rotations, (scooter, numbers, _) => {
     expect numbers == List.filled_by(scooter.lines, i => i)
   })
 }
@@ -103,18 +113,22 @@ test "if no file is deleted, every line comes out once and in order" (
 test "if files are deleted, the lines stay in order and no loss is silent" (
   seed: u32,
   pace: Pace,
+  max_held: MaxHeld,
   style: Style,
   kept: Kept,
   has_birth_times: Bool,
 ) {
   Folder.has_birth_times = has_birth_times
-  play(seed, pace, style, kept, (scooter, numbers, follower) => {
+  play(seed, pace, max_held, style, kept, (scooter, numbers, follower) => {
     expect numbers == Set.of(numbers).keys().sorted()
     expect numbers.last() == scooter.lines - 1
 
     log = follower.logs.first_where(log => log.label == scooter.label) else panic("it's followed")
     is_loss_shown = log.tally.lost_bytes > 0 or log.tally.gaps > 0
-    expect numbers.size == scooter.lines or is_loss_shown
+
+    // Without birth times, a new live file with the inode of one that was seen empty, or with the
+    // same first bytes, looks just like that file. So no follower could know of its loss.
+    if has_birth_times { expect numbers.size == scooter.lines or is_loss_shown }
     if numbers.size == scooter.lines { expect log.tally.lost_bytes == 0 }
   })
 }

@@ -31,7 +31,7 @@ pub data LogFile {
   listings: Size = 0,         // how many listings have shown it with something in it
   misses: Size = 0,           // how many listings in a row haven't shown it
   is_complete: Bool = false,  // whether its size was seen after the writer had left it
-  was_newest: Bool = false,   // whether no newer file was known when it was first missed
+  is_linked: Bool = false,    // whether the file that came next is known for sure
   stalled_at: Size = 0,       // a size at which only half a line was left to read
 }
 
@@ -58,15 +58,19 @@ pub fn LogFile.is_in_doubt(self) -> Bool {
 
 fn LogFile.may_be_mistaken(self) -> Bool { @seen.mark.born is none and @handle is none }
 
-// A file that's shorter than it was has been rewritten. Without a birth time, a new file that
-// begins like the old one might still pass for it, but then its name can give it away: a rotation
-// never makes a file live again, and an empty file has nothing else to be known by.
-pub fn LogFile.recognizes(self, excerpt: Excerpt, name: Str, rank: Rank) -> Bool {
+// A file that's shorter than it was has been rewritten.
+pub fn LogFile.recognizes(self, excerpt: Excerpt, rank: Rank) -> Bool {
   claim if result { @seen.mark.recognizes(excerpt) }
 
-  is_suspect =
-    @may_be_mistaken() and name != @seen.name and (rank is :live or @seen.status.size == 0)
-  not is_suspect and excerpt.status.size >= @seen.status.size and @seen.mark.recognizes(excerpt)
+  if @may_be_mistaken() and not @could_have_become(excerpt.status, rank) { return false }
+  excerpt.status.size >= @seen.status.size and @seen.mark.recognizes(excerpt)
+}
+
+// Without a birth time, a new file that begins like the old one could pass for it. But a file that
+// has left the live name never comes back, and an empty one elsewhere has nothing to be known by.
+fn LogFile.could_have_become(self, status: Status, rank: Rank) -> Bool {
+  if rank is :live { return @seen.rank is :live and @misses == 0 }
+  @seen.status.size > 0 or status == @seen.status
 }
 
 fn LogFile.see(edit self, take finding: Finding, edit news: News) {
@@ -119,13 +123,14 @@ pub fn Trail.update(
   require findings.size == @files.size
 
   for index, finding in take findings { @files[index].see(finding, edit news) }
-  @note_deleted_held_files(edit news)
+  if @files.any(file => file.has_just_broken_trail()) { news.gap = news.gap else :after_file }
   @write_off_gone_files(edit news)
 
   // A newcomer goes after the missing files. But one of those that wasn't settled may be the newer
   // of the two, so then the newcomers wait for the next listing, and this one doesn't count.
   if @files.any(file => file.misses == 1 and not file.is_settled()) { return }
 
+  @note_links()
   for newcomer in take newcomers { @admit(newcomer, edit news) }
   for edit file in @files { file.count_listing() }
   @note_complete_files(edit news)
@@ -140,15 +145,16 @@ fn Trail.admit(edit self, take sighting: Sighting, edit news: News) {
   @files.insert(place, LogFile { seen: sighting, role: if is_late { :late } else { :generation } })
 }
 
-// Files are deleted from the oldest. So while the newest known one is there, so are all after it.
-fn Trail.note_deleted_held_files(edit self, edit news: News) {
-  newest = @files.size - 1
-  for index, edit file in @files {
-    if file.misses == 1 { file.was_newest = index == newest }
-    if file.is_pinned() and file.misses == listings_to_be_sure and file.was_newest {
-      news.gap = news.gap else :after_file
-    }
+// Files are deleted from the oldest. So if one is still there in a listing that began after a newer
+// one was known, that listing has all the files between them.
+fn Trail.note_links(edit self) {
+  for index in 0..@files.size - 1 {
+    if @files[index].misses == 0 { @files[index].is_linked = true }
   }
+}
+
+fn LogFile.has_just_broken_trail(self) -> Bool {
+  @misses == listings_to_be_sure and not @is_linked and @role is :generation
 }
 
 fn LogFile.is_gone(self) -> Bool {

@@ -78,3 +78,18 @@ test "without a birth time, a short file that has grown has to settle again" {
   trail.list_again()
   expect trail.next_to_read() == 0
 }
+
+test "a held file that's deleted makes a gap unless a listing has shown what came next" {
+  is_listed_again = each(true, false)
+  var trail = settled([sighting(:stamped("1"), "held")])
+  trail.files[0].handle = Handle(1)
+  trail.list_again([sighting(:live, "")])
+  if is_listed_again { trail.list_again() }
+
+  var news = News {}
+  for _ in 0..2 {
+    trail.update([:only_held(trail.files[0].seen), :listed(trail.files[1].seen)], [], edit news)
+  }
+
+  expect news.gap == if is_listed_again { none } else { :after_file }
+}

@@ -15,9 +15,11 @@ wait_for() {
 
 has_printed() { [ "$(cut -f2 out | tr '\n' ' ')" = "$* " ]; }
 
+is_holding() { ls -l /proc/$follower/fd | grep -q "/logs/$1\$"; }
+
 mkdir logs
 echo one > logs/a.log
-"$PROGRAM" logs --interval 20ms > out &
+"$PROGRAM" logs --interval 20ms --max-open 32 > out &
 follower=$!
 trap 'kill -KILL $follower 2> /dev/null || true' EXIT
 wait_for has_printed one
@@ -33,14 +35,32 @@ echo four > logs/a.log
 kill -CONT $follower
 wait_for has_printed one two three four
 
-# On ext4 the new file gets the old one's inode, and here it has the same bytes too.
+# The kernel has the limit too, and a held file is read to its end after it's deleted.
+grep -Eq '^Max open files +32 +32 ' /proc/$follower/limits
+wait_for is_holding a.log
 kill -STOP $follower
+echo five >> logs/a.log
 rm logs/a.log
-echo four > logs/a.log
+echo six > logs/a.log
 kill -CONT $follower
-wait_for has_printed one two three four four
+wait_for has_printed one two three four five six
 
 kill -TERM $follower
 status=0
 wait $follower || status=$?
 test $status = 143
+
+# With no handle to spare, nothing keeps a deleted file's inode from being reused.
+least=$("$PROGRAM" logs --max-open 1 2>&1 | sed 's/.*it takes \([0-9]*\) to run.*/\1/')
+rm logs/*
+echo ping > logs/a.log
+"$PROGRAM" logs --interval 20ms --max-open "$least" --account account.tsv > out &
+follower=$!
+wait_for has_printed ping
+
+# On ext4 the new file gets the old one's inode, and here it has the same bytes too.
+kill -STOP $follower
+rm logs/a.log
+echo ping > logs/a.log
+kill -CONT $follower
+wait_for has_printed ping ping

@@ -1,0 +1,46 @@
+// Moves the spare handles to the files that need them most.
+import ./choice { Candidate }
+import ./folder { Folder }
+import ./followed { FollowedLog }
+import ./risk
+
+// A deleted file keeps its handle until it has been read, and a log that writes faster than it's
+// read would collect them all. So no log gets more than half.
+fn share_of(max_held: Size) -> Size { max_held.ceil_div(2) }
+
+pub fn rearrange(edit logs: [FollowedLog], max_held: Size, interval: Duration, now: Moment) {
+  pinned = logs.map(log => log.trail.files.count(file => file.is_pinned()))
+  chosen = choice.choose(
+    candidates(logs, interval, now),
+    room: max_held - pinned.sum(),
+    allowances: pinned.map(count => share_of(max_held) - count),
+  )
+
+  // The handles that are given up are closed before any is opened.
+  wanted = Set.of(chosen.map(candidate => (candidate.log, candidate.file)))
+  for log_index, edit log in logs {
+    for file_index, edit file in log.trail.files {
+      if not wanted.has((log_index, file_index)) { file.release() }
+    }
+  }
+
+  close_unused(logs)
+  for candidate in chosen { logs[candidate.log].hold(candidate.file) }
+}
+
+fn candidates(logs: [FollowedLog], interval: Duration, now: Moment) -> List<Candidate> {
+  var found = List<Candidate>()
+  for log_index, log in logs {
+    for file_index, file_risk in risk.of_files(log.trail.files, log.habits, interval, now) {
+      if file_risk > 0 and log.trail.files[file_index].misses == 0 {
+        found.push(Candidate { log: log_index, file: file_index, risk: file_risk })
+      }
+    }
+  }
+
+  found
+}
+
+fn close_unused(logs: [FollowedLog]) {
+  Folder.keep_only(Set.of(logs.flat_map(log => log.trail.files.filter_map(file => file.handle))))
+}
