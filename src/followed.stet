@@ -1,5 +1,6 @@
 // One scooter's log, as the follower knows it.
 import io
+import ./copies
 import ./finder
 import ./habits { Habits }
 import ./lines
@@ -32,7 +33,7 @@ pub data FollowedLog {
 // Brings the trail up to date. `listed` are this log's names in a new listing of the folder.
 pub fn FollowedLog.survey(edit self, listed: [Text]) {
   for _ in 0..max_searches {
-    findings = finder.find_files(@label, listed, @trail.files) catch e {
+    findings = @search(listed) catch e {
       match e {
         finder.Disturbed(_) => continue
         io.Error(error) => return @note_problem(error)
@@ -43,6 +44,12 @@ pub fn FollowedLog.survey(edit self, listed: [Text]) {
     @trail.update(findings.known, findings.newcomers, edit @news)
     return
   }
+}
+
+fn FollowedLog.search(self, listed: [Text]) -> finder.Findings {
+  var findings = finder.find_files(@label, listed, @trail.files)
+  copies.sort_out(@trail.files, edit findings)
+  findings
 }
 
 // Accounts for what the survey's listings have shown, and learns from it.

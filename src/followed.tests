@@ -221,6 +221,7 @@ test "without birth times, an empty old file's place isn't taken by a later one 
   Folder.has_birth_times = false
   var log = log_a()
   Folder.write("a.log.1", "")
+  log.survey_twice()
   Folder.write("a.log", "one\n")
   log.survey_twice()
   log.hold(1)
@@ -229,4 +230,52 @@ test "without birth times, an empty old file's place isn't taken by a later one 
   Folder.write("a.log", "two\n")
   Folder.rotate("a", kept: 1)
   expect Folder.inodes["a.log.1"] == 1 and "{log.catch_up()} {log.catch_up()}".trim() == "one two"
+}
+
+test "a log that's copied and truncated goes on in the copy, and no line comes twice" {
+  Folder.has_birth_times = each(true, false)
+  is_copy_seen_early = each(true, false)
+  var log = log_a()
+  Folder.write("a.log", "one\n")
+  expect log.catch_up() == "one"
+  log.hold(0)
+
+  Folder.write("a.log", "two\n")
+  Folder.apply(:copy_file("a.log", "a.log.1"))
+  early = if is_copy_seen_early { log.catch_up() } else { "" }
+  Folder.apply(:truncate("a.log"))
+  Folder.write("a.log", "three, which is longer\n")
+  expect "{early} {log.catch_up()}".trim() == "two three, which is longer"
+  expect log.tally.lost_bytes == 0 and log.trail.unread(:late) == 0
+  expect log.trail.files.map(file => log.trail.is_worth_holding(file)) == [true, false]
+}
+
+test "lines between the copying and the truncating are printed if they're read, and lost if not" {
+  is_read = each(true, false)
+  var log = log_a()
+  Folder.write("a.log", "one\n")
+  expect log.catch_up() == "one"
+
+  Folder.apply(:copy_file("a.log", "a.log.1"))
+  Folder.write("a.log", "two\n")
+  if is_read { expect log.catch_up() == "two" } else { log.survey_twice() }
+  Folder.apply(:truncate("a.log"))
+  expect log.catch_up() == "" and log.trail.unread(:late) == 0
+  expect log.tally.lost_bytes == if is_read { 0 } else { 4 }
+}
+
+test "a file that's truncated with no copy starts again, and leaves a gap" {
+  var log = log_a()
+  Folder.write("a.log", "one\n")
+  expect log.catch_up() == "one"
+
+  Folder.apply(:truncate("a.log"))
+  Folder.write("a.log", "two\nthree\n")
+  expect log.catch_up() == "two three" and log.tally.gaps == 1
+}
+
+test "an older file that begins like the live one isn't taken for its copy" {
+  var log = log_a()
+  for name in ["a.log.1", "a.log"] { Folder.write(name, "ping\n") }
+  expect log.catch_up() == "ping ping"
 }

@@ -32,7 +32,7 @@ fn candidates(logs: [FollowedLog], interval: Duration, now: Moment) -> List<Cand
   var found = List<Candidate>()
   for log_index, log in logs {
     for file_index, file_risk in risk.of_files(log.trail.files, log.habits, interval, now) {
-      if file_risk > 0 and log.trail.files[file_index].misses == 0 {
+      if file_risk > 0 and log.trail.is_worth_holding(log.trail.files[file_index]) {
         found.push(Candidate { log: log_index, file: file_index, risk: file_risk })
       }
     }

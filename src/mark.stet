@@ -36,6 +36,16 @@ pub fn Mark.new(excerpt: Excerpt) -> Mark {
   }
 }
 
+// Returns a mark at `position`, for an excerpt from `start_of_excerpt_before(position)` up to
+// there.
+pub fn Mark.after(excerpt: Excerpt, position: Size) -> Mark {
+  require excerpt.bytes.size == min(position, recent_size)
+
+  Mark { ..Mark.new(excerpt), position, recent: Digest.of(excerpt.bytes) }
+}
+
+pub fn Mark.start_of_excerpt_before(position: Size) -> Size { max(position - recent_size, 0) }
+
 // Where an excerpt has to start for the methods below.
 pub fn Mark.excerpt_start(self) -> Size { @position - @recent.size }
 
@@ -55,15 +65,17 @@ pub fn Mark.recognizes(self, excerpt: Excerpt) -> Bool {
     excerpt.bytes.size >= @recent.size and xxh.xxh64(excerpt.bytes[..@recent.size]) == @recent.hash
   }
 
-  @has_same_inode(excerpt) and @has_same_bytes(excerpt)
+  excerpt.status.identity == @identity and excerpt.born == @born and @has_same_bytes(excerpt)
 }
 
-fn Mark.has_same_inode(self, excerpt: Excerpt) -> Bool {
-  excerpt.status.identity == @identity and excerpt.born == @born
+pub fn Mark.has_same_inode(self, other: Mark) -> Bool {
+  other.identity == @identity and other.born == @born
 }
 
-fn Mark.has_same_bytes(self, excerpt: Excerpt) -> Bool {
-  @opening.begins(excerpt.opening) and @recent.begins(excerpt.bytes)
+pub fn Mark.has_same_opening(self, excerpt: Excerpt) -> Bool { @opening.begins(excerpt.opening) }
+
+pub fn Mark.has_same_bytes(self, excerpt: Excerpt) -> Bool {
+  @has_same_opening(excerpt) and @recent.begins(excerpt.bytes)
 }
 
 // Learns more of the opening of a file that has grown.

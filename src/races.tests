@@ -7,7 +7,7 @@ import ./follower { Follower, Settings }
 
 with Folder = FakeFolder {}, Log = FakeLog.new()
 
-type Style = numbered | stamped
+type Style = numbered | stamped | copied_to_number | copied_to_stamp
 type Kept = Int where 0 <= it <= 3
 type MaxHeld = Int where 0 <= it <= 6
 type Pace = Int where 1 <= it <= 9  // how busy the writers are, next to the follower
@@ -27,6 +27,20 @@ fn Scooter.rotate(edit self) -> List<Step> {
   live = "{@label}.log"
   match @style {
     :numbered => rotation(@label, @kept)
+    :copied_to_stamp => {
+      stamped = "{live}-{@rotated}"
+      [
+        :create(stamped),
+        :copy_file(live, stamped),
+        :truncate(live),
+        :remove("{live}-{@rotated - @kept}"),
+      ]
+    }
+    :copied_to_number => {
+      var steps = rotation(@label, max(@kept, 1))
+      steps.truncate(steps.size - 2)  // These would rename the live file, and make a new one.
+      steps + [:create("{live}.1"), :copy_file(live, "{live}.1"), :truncate(live)]
+    }
     :stamped => [
       :rename(live, "{live}-{@rotated}"),
       :remove("{live}-{@rotated - @kept}"),

@@ -17,11 +17,18 @@ pub type Role =
   | late        // It turned up after a newer file had been begun, so it's never read.
 
 // Where a survey found a file, and in what state.
-pub data Sighting { name: Text, rank: Rank, status: Status, mark: Mark }
+pub data Sighting {
+  name: Text,
+  rank: Rank,
+  status: Status,
+  mark: Mark,
+  copy_mark: Mark? = none,  // a copy of this live file, which may be about to be truncated
+}
 
 pub type Finding =
   | listed(Sighting)
   | only_held(Sighting)  // It has no name in the folder, so its name and rank are its last ones.
+  | copied(Sighting)     // It was truncated, and this is its copy.
   | not_found
 
 pub data LogFile {
@@ -74,18 +81,32 @@ fn LogFile.could_have_become(self, status: Status, rank: Rank) -> Bool {
 }
 
 fn LogFile.see(edit self, take finding: Finding, edit news: News) {
-  @misses = if finding is :listed(_) { 0 } else { @misses + 1 }
-  :listed(seen) | :only_held(seen) = take finding else {
-    @handle = none  // If it was held, it has been rewritten.
-    return
+  @misses = if finding is :listed(_) | :copied(_) { 0 } else { @misses + 1 }
+  match take finding {
+    :listed(seen) | :only_held(seen) => @grow_to(seen, edit news)
+    :copied(seen) => @move_to_copy(seen, edit news)
+    :not_found => @handle = none
+  }
+}
+
+fn LogFile.grow_to(edit self, take seen: Sighting, edit news: News) {
+  // If there's only a short opening to go by, a file that has grown may be a later one with the
+  // same inode. So look again for files that belong before it.
+  has_other_evidence = not @may_be_mistaken() and @seen.mark.position > 0
+  if not has_other_evidence and @seen.status.size < min(opening_size, seen.status.size) {
+    @listings = 0
   }
 
-  // With no birth time and only a short opening to go by, a file that has grown may be a later one
-  // with the same inode. So look again for files that belong before it.
-  is_weakly_known = @may_be_mistaken() and @seen.status.size < opening_size
-  if is_weakly_known and seen.status.size > @seen.status.size { @listings = 0 }
-  news.new_bytes += seen.status.size - @seen.status.size
+  news.new_bytes += max(seen.status.size - @seen.status.size, 0)
   @seen = seen
+}
+
+// What was written between the copying and the truncating isn't in the copy.
+fn LogFile.move_to_copy(edit self, take seen: Sighting, edit news: News) {
+  news.lost_bytes += max(@seen.status.size - max(seen.status.size, @seen.mark.position), 0)
+  news.gap = news.gap else :after_file
+  @handle = none
+  @grow_to(seen, edit news)
 }
 
 fn LogFile.rotation(self) -> Rotation {
@@ -98,7 +119,7 @@ fn LogFile.count_listing(edit self) {
 
 // Where bytes may have come and gone without being seen.
 pub type Gap =
-  | after_file  // A held file was read to its end, but whole files may have followed it.
+  | after_file  // A file can be read to its end, but what came next isn't known for sure.
   | in_file     // A file vanished before its writer was seen to leave it.
 
 // What a survey has found to have happened to a log.
@@ -110,7 +131,15 @@ pub data News {
 }
 
 // The files are in order, from the oldest.
-pub data Trail { files: List<LogFile> = [] }
+pub data Trail {
+  files: List<LogFile> = [],
+  truncated: Mark? = none,  // the last file that was found to have been truncated
+}
+
+// Holding a file doesn't save it from being truncated, and what was truncated once will be again.
+pub fn Trail.is_worth_holding(self, file: LogFile) -> Bool {
+  file.misses == 0 and not (@truncated is some(mark) and mark.has_same_inode(file.seen.mark))
+}
 
 // Takes in one listing. `findings` has an item for each known file, and `newcomers` are the other
 // files, from the oldest.
@@ -122,7 +151,13 @@ pub fn Trail.update(
 ) {
   require findings.size == @files.size
 
-  for index, finding in take findings { @files[index].see(finding, edit news) }
+  for index, finding in take findings {
+    edit file = @files[index]
+    is_truncated = finding is :copied(_) or (finding is :not_found and file.handle is not none)
+    if is_truncated { @truncated = file.seen.mark }
+    file.see(finding, edit news)
+  }
+
   if @files.any(file => file.has_just_broken_trail()) { news.gap = news.gap else :after_file }
   @write_off_gone_files(edit news)
 
