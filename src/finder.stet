@@ -30,7 +30,9 @@ pub fn find_files(label: Str, listed: [Text], known: [LogFile]) -> Findings {
     _ = unclaimed.swap_remove(file.seen.mark.identity)
   }
 
-  unknown = entries.filter(entry => unclaimed.has(entry.status.identity))
+  // A stray name is only offered in case it's a known file's.
+  unknown =
+    entries.filter(entry => entry.rank is not :stray and unclaimed.has(entry.status.identity))
   newcomers = unknown.map(entry => meet(entry))
 
   // A newcomer's place is decided by the ranks, so they all have to be from the same moment.
@@ -47,7 +49,7 @@ pub fn find_files(label: Str, listed: [Text], known: [LogFile]) -> Findings {
 fn look_up(label: Str, listed: [Text]) -> List<Entry> {
   var wanted = Set.of(listed)
   wanted.add(names.live_name(label))
-  var ranked = wanted.filter_map(name => (copy name, try names.parse(name)))
+  var ranked = wanted.map(name => (copy name, names.parse_as(label, name)))
   ranked.sort_with((a, b) => b.1.rank.is_older_than(a.1.rank))
 
   var entries = List<Entry>()

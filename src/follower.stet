@@ -1,6 +1,6 @@
 // All the logs in the folder: surveys them, and shares out the turns.
 import io
-import ./folder { Folder }
+import ./folder { Folder, Identity }
 import ./followed { FollowedLog }
 import ./holds
 import ./names
@@ -45,15 +45,42 @@ pub fn Follower.survey(edit self) {
 
 // Lists the folder, and returns the names for each log. Logs that are new are added.
 fn Follower.list_by_log(edit self) -> List<List<Text>> {
-  var by_log = List.filled(@logs.size, List<Text>())
+  var by_log = List.filled(@logs.size, List<Text>()), unfamiliar = List<Text>()
   for name in take list_folder() {
-    parsed = names.parse(name) else continue
-    index = @index_of(parsed.label)
+    if names.parse(name) is some(parsed) and @indexes.get(parsed.label) is some(index) {
+      by_log[index].push(name)
+    } else if not names.is_compressed(name) {
+      unfamiliar.push(name)
+    }
+  }
+
+  if unfamiliar.is_empty() { return by_log }
+
+  // A name that has a known file's identity is offered to that file's log, whatever it says. If the
+  // inode has only been reused, that log writes its file off, and a later listing gets past here.
+  owners = @owners()
+  for name in take unfamiliar {
+    index = owner_of(name, owners) else @index_of((names.parse(name) else continue).label)
     by_log.grow_to(@logs.size, [])
     by_log[index].push(name)
   }
 
   by_log
+}
+
+fn Follower.owners(self) -> Map<Identity, Size> {
+  var owners = Map<Identity, Size>()
+  for index, log in @logs {
+    for file in log.trail.files { owners[file.seen.mark.identity] = index }
+  }
+
+  owners
+}
+
+// If the name can't be looked up, and is a log's, that log's own survey reports it.
+fn owner_of(name: Str, owners: Map<Identity, Size>) -> Size? {
+  status = try (Folder.status(name) catch _ { none })
+  copy try owners.get(status.identity)
 }
 
 fn Follower.index_of(edit self, label: Str) -> Size {

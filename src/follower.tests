@@ -73,3 +73,32 @@ test "a log that's never caught up with keeps its deleted files, but only half o
   expect held == [("b", 1), ("c", 1), ("chatty", 2)] and Folder.held.size == 4
   expect follower.next_text().count("chatty\t") == 5  // These are two held files and the live one.
 }
+
+test "a file that's renamed out of the pattern is found again, and stays its scooter's" {
+  var follower = Follower.new(Settings {})
+  Folder.write("a.log", "one\n")
+  follower.survey()
+  expect follower.next_text() == "a\tone\n"
+
+  Folder.write("a.log", "two\n")
+  Folder.apply(:rename("a.log", each("a.old", "a.log.bak", "a-2027-01-09.log", "a.1.log")))
+  Folder.write("a.log", "three\n")
+  follower.survey()
+  expect follower.next_text() == "a\ttwo\na\tthree\n"
+  expect follower.logs.size == 1 and follower.logs[0].tally.gaps == 0
+}
+
+test "another file that gets a deleted log's inode isn't taken for it" {
+  Folder.has_birth_times = each(true, false)
+  name = each("b.log", "notes")
+  var follower = Follower.new(Settings {})
+  Folder.write("a.log", "one\n")
+  follower.survey()
+  expect follower.next_text() == "a\tone\n"
+
+  Folder.apply(:remove("a.log"))
+  Folder.write(name, "uno\ndos\n")
+  for _ in 0..2 { follower.survey() }
+  expect Folder.inodes[name] == 1
+  expect follower.next_text() == if name == "b.log" { "b\tuno\nb\tdos\n" } else { "" }
+}

@@ -5,6 +5,7 @@ pub type Rank =
   | live           // NAME.log
   | stamped(Text)  // NAME.log-20270109, where a higher stamp is newer
   | numbered(Int)  // NAME.log.3, where a higher number is older
+  | stray          // any other name, which says nothing of the file's age
 
 pub data LogName { label: Text, rank: Rank }
 
@@ -52,10 +53,23 @@ fn sortable(stamp: Str) -> Text {
 pub table Rank.is_older_than(self, other: Rank) -> Bool {
   :live        | _            => false
   _            | :live        => true
+  _            | :stray       => false
+  :stray       | _            => true
   :numbered(a) | :numbered(b) => a > b
   :stamped(a)  | :stamped(b)  => a < b
   :numbered(_) | :stamped(_)  => true
   :stamped(_)  | :numbered(_) => false
+}
+
+// Reads any name as one of this log's.
+pub fn parse_as(label: Str, name: Str) -> LogName {
+  if parse(name) is some(parsed) and parsed.label == label { return parsed }
+  LogName { label, rank: :stray }
+}
+
+// A compressed file is a new one, so it can't be a log's file under another name.
+pub fn is_compressed(name: Str) -> Bool {
+  name.cut_last('.').1 is some("gz" | "bz2" | "xz" | "zst" | "lz4" | "zip")
 }
 
 pub fn live_name(label: Str) -> Text { "{label}.log" }
@@ -65,6 +79,6 @@ pub fn LogName.next_name(self) -> Text? {
   match @rank {
     :live => "{@label}.log.1"
     :numbered(n) => "{@label}.log.{n + 1}"
-    :stamped(_) => none
+    :stamped(_) | :stray => none
   }
 }
