@@ -107,3 +107,18 @@ pub fn Follower.next_lines(edit self) -> List<u8> {
 
   stream
 }
+
+// Until the next survey, only logs that have unread bytes in a deleted file get turns.
+pub fn Follower.favor_deleted_files(edit self) {
+  @rota.reset(@logs.map(log => log.trail.files.any(file => file.is_pinned() and file.unread() > 0)))
+}
+
+// Closes every file for good, and accounts for what's lost with them.
+pub fn Follower.let_go(edit self) {
+  @settings.max_held = 0
+  for edit log in @logs {
+    for edit file in log.trail.files { file.handle = none }
+  }
+
+  @survey()
+}

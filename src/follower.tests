@@ -102,3 +102,16 @@ test "another file that gets a deleted log's inode isn't taken for it" {
   expect Folder.inodes[name] == 1
   expect follower.next_text() == if name == "b.log" { "b\tuno\nb\tdos\n" } else { "" }
 }
+
+test "at a stop, deleted files go first, and what's left in them is counted as lost" {
+  var follower = Follower.new(Settings { max_held: 2, turn_size: 4 })
+  for name in ["a.log", "b.log"] { Folder.write(name, "one\ntwo\n") }
+  follower.survey()
+  Folder.apply(:remove("b.log"))
+  follower.survey()
+
+  follower.favor_deleted_files()
+  expect follower.next_text() == "b\tone\n"
+  follower.let_go()
+  expect follower.logs.map(log => log.tally.lost_bytes) == [0, 4] and Folder.held.is_empty()
+}

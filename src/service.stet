@@ -4,6 +4,9 @@ import tasks
 import ./account
 import ./follower { Follower }
 
+// How long a stop may spend on reading deleted files.
+const last_reading_time = 3s
+
 pub data Service {
   follower: Follower,
   account_file: Path?,
@@ -25,9 +28,11 @@ pub fn Service.run_once(edit self) {
 pub fn Service.run(edit self) {
   while tasks.yield_now() {
     if Clock.monotonic() >= @next_survey { @survey() }
-    if not @print_some() { _ = tasks.sleep(@next_survey - Clock.monotonic()) }
+    if not @print_some() { _ = tasks.sleep(@time_to_survey()) }
   }
 }
+
+fn Service.time_to_survey(self) -> Duration { @next_survey - Clock.monotonic() }
 
 // The interval starts when the survey ends, so that a slow one still leaves time for reading.
 fn Service.survey(edit self) {
@@ -43,8 +48,25 @@ fn Service.survey(edit self) {
 fn Service.print_some(edit self) -> Bool {
   stream = @follower.next_lines()
   if stream.is_empty() { return false }
-  tasks.uncanceled(forever, () => io.write_stdout(stream))
+
+  // A slow reader is just when files are most at risk, so the surveys go on during the write.
+  (survey_error, write_error) = tasks.race(() => @keep_surveying(), () => write(stream))
+  if (write_error else survey_error) is some(error) { fail error }
   true
+}
+
+fn Service.keep_surveying(edit self) -> io.Error? {
+  while tasks.sleep(@time_to_survey()) is :woke {
+    @survey() catch error { return error }
+  }
+
+  none
+}
+
+// The lines have been taken from their logs already, so a stop has to wait for them.
+fn write(stream: [u8]) -> io.Error? {
+  tasks.uncanceled(forever, () => io.write_stdout(stream)) catch error { return error }
+  none
 }
 
 // A full disk shouldn't stop the stream, which may be all that saves the lines.
@@ -61,8 +83,19 @@ fn Service.save_account(self) {
   io.save(path, account.as_table(@follower.logs), durable: false)
 }
 
-// Gives the final account.
-pub fn Service.finish(self) {
-  io.print_error("manylogs: {account.summary(@follower.logs)}")
-  tasks.uncanceled(forever, () => @save_account())
+// A deleted file that's held vanishes with the process. So this reads what it can of those, and
+// gives a final account in which the rest is lost.
+pub fn Service.finish(edit self) {
+  tasks.uncanceled(forever, () => {
+    deadline = Clock.monotonic() + last_reading_time
+    @follower.survey()
+    loop {
+      @follower.favor_deleted_files()
+      if Clock.monotonic() >= deadline or not @print_some() { break }
+    }
+
+    @follower.let_go()
+    io.print_error("manylogs: {account.summary(@follower.logs)}")
+    @save_account()
+  })
 }
