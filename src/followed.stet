@@ -1,4 +1,5 @@
 // One scooter's log, as the follower knows it.
+import bytes { Bytes }
 import io
 import ./copies
 import ./finder
@@ -28,6 +29,11 @@ pub data FollowedLog {
   surveyed_at: Moment? = none,
   read_before_survey: Int = 0,
   problem: Text? = none,  // why its files couldn't be read, if they couldn't at the last try
+}
+
+pub FollowedLog is Bytes {
+  skip news
+  skip problem
 }
 
 // Brings the trail up to date. `listed` are this log's names in a new listing of the folder.

@@ -23,7 +23,12 @@ pub type Follower {
   rota: Rota = Rota.new(),
 }
 
-pub fn Follower.new(settings: Settings) -> Follower { Follower { settings } }
+// `logs` are what an earlier run knew.
+pub fn Follower.new(settings: Settings, take logs: List<FollowedLog> = []) -> Follower {
+  var indexes = Map<Text, Size>()
+  for index, log in logs { indexes[log.label] = index }
+  Follower { settings, logs, indexes }
+}
 
 // Finds out what has been written, renamed and deleted.
 pub fn Follower.survey(edit self) {

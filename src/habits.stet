@@ -1,4 +1,5 @@
 // What the follower learns about a log: how fast it grows, and when it rotates.
+import bytes { Bytes }
 
 // How long a change of pace takes to sink in.
 const memory_seconds = 30.0
@@ -31,6 +32,9 @@ pub type Habits {
   pub readonly full_size: F64? = none,
   rotated_at: Moment? = none,
 }
+
+pub Pace is Bytes
+pub Habits is Bytes
 
 pub fn Habits.new() -> Habits { Habits {} }
 

@@ -3,8 +3,8 @@ import error
 import io
 import unix
 
-// The folder, and the copy of standard output that the runtime writes through.
-const lasting_descriptors = 2
+// The folder, the state's lock, and the copy of standard output that the runtime writes through.
+const lasting_descriptors = 3
 
 // Saving a file takes three at once. Listing the folder and visiting a log take fewer, and no two
 // of those happen at the same time.

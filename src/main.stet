@@ -9,6 +9,7 @@ import ./folder { Folder }
 import ./follower { Follower, Settings }
 import ./limit
 import ./service { Service }
+import ./state { StateFolder }
 
 // Follows every NAME.log in a folder across its rotations, and prints each line after its NAME.
 data Options {
@@ -16,6 +17,7 @@ data Options {
   max_open: MaxOpen = 256,  // the most files to have open at once, counting the standard streams
   interval: Interval = 1s,  // how long to wait between surveys of the folder
   account: cli.File?,       // keep a table of each log's backlog and losses in FILE
+  state: cli.File?,         // keep reading positions in FOLDER, and go on from those that are there
   once: Bool,               // print what's there now, and exit
 }
 
@@ -24,6 +26,7 @@ Options is cli.Cli {
   max_open as "--max-open N"
   interval as "--interval DURATION"
   account as "--account FILE"
+  state as "--state FOLDER"
 }
 
 type MaxOpen = Int where 1 <= it <= 1 << 30
@@ -35,8 +38,15 @@ const stop_grace = 10s
 fn follow(options: Options) {
   max_held = limit.enforce(options.max_open)
   with Folder = LogFolder.open(options.folder.path(), max_held) {
-    follower = Follower.new(Settings { max_held, interval: options.interval })
-    var service = Service.new(follower, options.account?.path())
+    state_folder = if options.state is some(named) {
+      some(StateFolder.open(named.path()))
+    } else {
+      none
+    }
+
+    settings = Settings { max_held, interval: options.interval }
+    follower = Follower.new(settings, state_folder?.load() else [])
+    var service = Service.new(follower, options.account?.path(), state_folder)
     if options.once { service.run_once() } else { service.run() }
     service.finish()
   }

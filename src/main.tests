@@ -88,7 +88,49 @@ test "an account that can't be saved is reported once, and doesn't stop the stre
 
 test "a limit that leaves no room to run is refused, and the lowest one works" {
   with_logs(() => {
-    expect run_command("logs --max-open 5").stderr.contains("too low: it takes 6 to run")
-    expect run_command("logs --max-open 6 --once").stdout == first_lines
+    expect run_command("logs --max-open 6").stderr.contains("too low: it takes 7 to run")
+    expect run_command("logs --max-open 7 --once").stdout == first_lines
+  })
+}
+
+test "a run with --state goes on from where the last one stopped" {
+  with_logs(() => {
+    expect run_command("logs --once --state state").stdout == first_lines
+    write_file("logs/c.log", "new\n")
+    expect run_command("logs --once --state state").stdout == "c\tnew\n"
+    expect run_command("logs --once --state state").stdout == ""
+  })
+}
+
+test "after a kill, lines may come again, but only those of the last ten seconds" {
+  with_logs(() => {
+    process = start_command("logs --state state")
+    wait(15s)
+    write_file("logs/c.log", "new\n")
+    wait(2s)
+    process.signal(:kill)
+    expect process.stdout() == "{first_lines}c\tnew\n"
+    expect run_command("logs --once --state state").stdout == "c\tnew\n"
+  })
+}
+
+test "lines that couldn't be written aren't saved as read" {
+  with_logs(() => {
+    process = start_command("logs --state state")
+    process.close_output()
+    expect process.wait_for_exit(1m) == 1
+    expect run_command("logs --once --state state").stdout == first_lines
+  })
+}
+
+test "a state that's in use or damaged is refused" {
+  with_logs(() => {
+    _ = start_command("logs --state state")
+    wait(1s)
+    expect run_command("logs --once --state state").stderr.contains("another follower is using")
+
+    write_file("other/positions", "nonsense")
+    refusal = run_command("logs --once --state other")
+    expect refusal.exit_code == 1 and refusal.stderr.contains("is damaged") and refusal.stdout == ""
   })
 }

@@ -1,4 +1,5 @@
 // A reading position, together with what tells its file from any other.
+import bytes { Bytes }
 import xxh
 import ./folder { Excerpt, Identity }
 
@@ -22,6 +23,9 @@ pub type Mark {
   recent: Digest,
 }
   claim @recent.size <= @position
+
+pub Mark is Bytes
+pub Digest is Bytes
 
 // Returns a mark at the start of the file.
 pub fn Mark.new(excerpt: Excerpt) -> Mark {

@@ -3,19 +3,31 @@ import io
 import tasks
 import ./account
 import ./follower { Follower }
+import ./state { StateFolder }
 
 // How long a stop may spend on reading deleted files.
 const last_reading_time = 3s
 
-pub data Service {
+// After a crash, this much of the stream may be printed again.
+const state_interval = 10s
+
+type Saving = account | state
+
+pub type Service {
   follower: Follower,
   account_file: Path?,
+  state_folder: StateFolder?,
   next_survey: MonotonicTime,
-  is_saving_failing: Bool = false,
+  state_due: MonotonicTime? = none,  // none while the saved state has all that has been printed
+  failing: Set<Saving> = Set(),
 }
 
-pub fn Service.new(take follower: Follower, take account_file: Path?) -> Service {
-  Service { follower, account_file, next_survey: Clock.monotonic() }
+pub fn Service.new(
+  take follower: Follower,
+  take account_file: Path?,
+  take state_folder: StateFolder?,
+) -> Service {
+  Service { follower, account_file, state_folder, next_survey: Clock.monotonic() }
 }
 
 // Prints what the logs have now.
@@ -29,6 +41,13 @@ pub fn Service.run(edit self) {
   while tasks.yield_now() {
     if Clock.monotonic() >= @next_survey { @survey() }
     if not @print_some() { _ = tasks.sleep(@time_to_survey()) }
+
+    // No write is under way here, so the positions aren't ahead of the stream.
+    if @state_due is some(due) and Clock.monotonic() >= due {
+      @state_due = Clock.monotonic() + state_interval
+      tasks.uncanceled(forever, () => @save_or_warn(:state))
+      if not @failing.has(:state) { @state_due = none }
+    }
   }
 }
 
@@ -38,7 +57,7 @@ fn Service.time_to_survey(self) -> Duration { @next_survey - Clock.monotonic() }
 fn Service.survey(edit self) {
   tasks.uncanceled(forever, () => {
     @follower.survey()
-    @save_or_warn()
+    @save_or_warn(:account)
   })
 
   @next_survey = Clock.monotonic() + @follower.settings.interval
@@ -52,6 +71,7 @@ fn Service.print_some(edit self) -> Bool {
   // A slow reader is just when files are most at risk, so the surveys go on during the write.
   (survey_error, write_error) = tasks.race(() => @keep_surveying(), () => write(stream))
   if (write_error else survey_error) is some(error) { fail error }
+  @state_due = @state_due else (Clock.monotonic() + state_interval)
   true
 }
 
@@ -70,17 +90,22 @@ fn write(stream: [u8]) -> io.Error? {
 }
 
 // A full disk shouldn't stop the stream, which may be all that saves the lines.
-fn Service.save_or_warn(edit self) {
-  was_failing = replace(edit @is_saving_failing, false)
-  @save_account() catch error {
-    if not was_failing { Log.line("manylogs: {error}") }
-    @is_saving_failing = true
+fn Service.save_or_warn(edit self, what: Saving) {
+  @save(what) catch error {
+    if @failing.add(what) { Log.line("manylogs: {error}") }
+    return
   }
+
+  _ = @failing.swap_remove(what)
 }
 
-fn Service.save_account(self) {
-  path = @account_file else return
-  io.save(path, account.as_table(@follower.logs), durable: false)
+fn Service.save(self, what: Saving) {
+  match what {
+    :account => if @account_file is some(path) {
+      io.save(path, account.as_table(@follower.logs), durable: false)
+    }
+    :state => if @state_folder is some(folder) { folder.save(@follower.logs) }
+  }
 }
 
 // A deleted file that's held vanishes with the process. So this reads what it can of those, and
@@ -96,6 +121,7 @@ pub fn Service.finish(edit self) {
 
     @follower.let_go()
     io.print_error("manylogs: {account.summary(@follower.logs)}")
-    @save_account()
+    @save(:state)
+    @save(:account)
   })
 }

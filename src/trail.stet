@@ -1,4 +1,5 @@
 // The files that one log has been written to, and the order to read them in.
+import bytes { Bytes }
 import ./folder { Excerpt, Handle, Status, opening_size }
 import ./habits { Rotation }
 import ./mark { Mark }
@@ -41,6 +42,8 @@ pub data LogFile {
   is_linked: Bool = false,    // whether the file that came next is known for sure
   stalled_at: Size = 0,       // a size at which only half a line was left to read
 }
+
+pub LogFile is Bytes { skip handle }
 
 pub fn LogFile.unread(self) -> Int { @seen.status.size - @seen.mark.position }
 

@@ -64,3 +64,13 @@ rm logs/a.log
 echo ping > logs/a.log
 kill -CONT $follower
 wait_for has_printed ping ping
+
+# A later run finds its place in a file that was rotated while nothing was following it.
+mkdir resumed
+echo one > resumed/a.log
+"$PROGRAM" resumed --once --state state --max-open "$least" > out2
+echo two >> resumed/a.log
+mv resumed/a.log resumed/a.log-20270109
+echo three > resumed/a.log
+"$PROGRAM" resumed --once --state state --max-open "$least" | cat >> out2
+printf 'a\tone\na\ttwo\na\tthree\n' | cmp - out2

@@ -1,0 +1,29 @@
+// What the follower knows, kept in a folder so that the next run can go on from there.
+import bytes { Bytes }
+import error
+import io
+import ./followed { FollowedLog }
+
+data Saved { logs: List<FollowedLog> }
+
+Saved is Bytes { is_saved = true }
+
+pub type StateFolder { file: Path, lock: io.Lock }
+
+// Two followers that shared a state would overwrite each other's positions, so this locks it.
+pub fn StateFolder.open(path: Path) -> StateFolder {
+  io.make_folders(path)
+  lock = io.lock("{path}/", 0s) catch io.Error { reason: :busy, .. } {
+    fail error.other("another follower is using {path.display()}")
+  }
+
+  StateFolder { file: "{path}/positions", lock }
+}
+
+pub fn StateFolder.load(self) -> List<FollowedLog> {
+  contents = io.read(@file) catch io.Error { reason: :missing, .. } { return [] }
+  saved = bytes.try_decode<Saved>(contents) else fail error.other("{@file.display()} is damaged")
+  saved.logs
+}
+
+pub fn StateFolder.save(self, logs: [FollowedLog]) { io.save(@file, bytes.encode(Saved { logs })) }
