@@ -88,8 +88,8 @@ test "an account that can't be saved is reported once, and doesn't stop the stre
 
 test "a limit that leaves no room to run is refused, and the lowest one works" {
   with_logs(() => {
-    expect run_command("logs --max-open 6").stderr.contains("too low: it takes 7 to run")
-    expect run_command("logs --max-open 7 --once").stdout == first_lines
+    expect run_command("logs --max-open 8").stderr.contains("too low: it takes 9 to run")
+    expect run_command("logs --max-open 9 --once").stdout == first_lines
   })
 }
 

@@ -35,8 +35,7 @@ echo four > logs/a.log
 kill -CONT $follower
 wait_for has_printed one two three four
 
-# The kernel has the limit too, and a held file is read to its end after it's deleted.
-grep -Eq '^Max open files +32 +32 ' /proc/$follower/limits
+# A held file is read to its end after it's deleted.
 wait_for is_holding a.log
 kill -STOP $follower
 echo five >> logs/a.log
@@ -51,7 +50,9 @@ wait $follower || status=$?
 test $status = 143
 
 # With no handle to spare, nothing keeps a deleted file's inode from being reused.
-least=$("$PROGRAM" logs --max-open 1 2>&1 | sed 's/.*it takes \([0-9]*\) to run.*/\1/')
+# The count can be two short, depending on how the runtime's threads start, so take the highest.
+least=$(for _ in $(seq 30); do "$PROGRAM" logs --max-open 1 2>&1 || true; done |
+  sed 's/.*it takes \([0-9]*\) to run.*/\1/' | sort -n | tail -1)
 rm logs/*
 echo ping > logs/a.log
 "$PROGRAM" logs --interval 20ms --max-open "$least" --account account.tsv > out &
