@@ -92,7 +92,7 @@ fn FollowedLog.estimate_unseen(self, news: News, seconds: F64) -> Int {
   shortfall = @habits.bytes_per_second() * seconds - F64(news.new_bytes)
 
   // A shortfall that's too small to be a whole file is only the pace's wobble.
-  if gap is :after_file and shortfall < (@habits.full_size else 0.0) / 2.0 { return 0 }
+  if gap is :after_file and shortfall < (@habits.full_size else return 0) / 2.0 { return 0 }
   shortfall.round().to_int_clamped(0, max_estimate)
 }
 

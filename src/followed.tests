@@ -1,5 +1,5 @@
 import system { FakeLog }
-import ./fake_folder { FakeFolder }
+import ./fake_folder { FakeFolder, Step }
 import ./folder { Folder }
 
 with Folder = FakeFolder {}, Log = FakeLog.new()
@@ -278,4 +278,17 @@ test "an older file that begins like the live one isn't taken for its copy" {
   var log = log_a()
   for name in ["a.log.1", "a.log"] { Folder.write(name, "ping\n") }
   expect log.catch_up() == "ping ping"
+}
+
+test "a log that pauses as it's first rotated isn't suspected of having hidden a file" {
+  var log = log_a()
+  for _ in 0..3 {
+    Folder.now += 1s
+    Folder.write("a.log", "line\n")
+    _ = log.catch_up()
+  }
+
+  Folder.now += 1s
+  for step in [:copy_file("a.log", "a.log.1"), Step.truncate("a.log")] { Folder.apply(step) }
+  expect log.catch_up() == "" and log.tally == Tally { read_bytes: 15, gaps: 1 }
 }
