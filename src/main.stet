@@ -2,12 +2,14 @@
 //
 // Follows every rotating log in FOLDER, and prints their lines as one labeled stream.
 import cli
+import error
 import io
 import sockets
 import ./disk { LogFolder }
 import ./folder { Folder }
 import ./follower { Follower, Settings }
 import ./limit
+import ./names
 import ./service { Service }
 import ./state { StateFolder }
 
@@ -35,7 +37,19 @@ type Interval = Duration where it >= 1ms, "has to be at least 1ms"
 // How long a stop may take, as when nobody is reading the stream, before the process is killed.
 const stop_grace = 10s
 
+// The follower would read its own output back, until the disk was full.
+fn refuse_to_print_into(folder: Path) {
+  output = io.stat("/dev/stdout") else return
+  if output.kind is not :file { return }
+  for entry in io.list(folder) {
+    if entry.stat.is_same_file(output) and names.parse(entry.name) is not none {
+      fail error.other("the output goes to {entry.name}, which is one of the logs")
+    }
+  }
+}
+
 fn follow(options: Options) {
+  refuse_to_print_into(options.folder.path())
   max_held = limit.enforce(options.max_open)
   with Folder = LogFolder.open(options.folder.path(), max_held) {
     state_folder = if options.state is some(named) {

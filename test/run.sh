@@ -75,3 +75,8 @@ mv resumed/a.log resumed/a.log-20270109
 echo three > resumed/a.log
 "$PROGRAM" resumed --once --state state --max-open "$least" | cat >> out2
 printf 'a\tone\na\ttwo\na\tthree\n' | cmp - out2
+
+# The stream can't be sent to one of the logs.
+if "$PROGRAM" resumed --once > resumed/all.log 2> err; then exit 1; fi
+grep -q 'one of the logs' err
+"$PROGRAM" resumed --once > resumed/all.txt
