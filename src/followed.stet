@@ -28,7 +28,8 @@ pub data FollowedLog {
   habits: Habits = Habits.new(),
   surveyed_at: Moment? = none,
   read_before_survey: Int = 0,
-  problem: Text? = none,  // why its files couldn't be read, if they couldn't at the last try
+  is_mid_line: Bool = false,  // whether the last thing printed was a piece of a long line
+  problem: Text? = none,      // why its files couldn't be read, if they couldn't at the last try
 }
 
 pub FollowedLog is Bytes {
@@ -139,11 +140,27 @@ pub fn FollowedLog.take_turn(edit self, edit stream: List<u8>, turn_size: Size) 
 
   chunk = file.seen.mark.unread_in(excerpt)
   count = lines.printable_size(chunk, ending)
-  lines.add_labeled(edit stream, lines.escape_label(@label), chunk[..count], ending)
+  @add_lines(edit stream, chunk[..count], ending, is_new_file: file.seen.mark.position == 0)
 
   edit read = @trail.files[index]
   read.seen.mark.advance(excerpt, count)
   if ending is :for_now { read.stalled_at = size }
   @tally.read_bytes += count
   @wants_turn()
+}
+
+fn FollowedLog.add_lines(
+  edit self,
+  edit stream: List<u8>,
+  text: [u8],
+  ending: lines.Ending,
+  is_new_file: Bool,
+) {
+  last_byte = text.last() else return
+  label = lines.escape_label(@label)
+
+  // The rest of a long line was lost with its file, and the next line mustn't be taken for it.
+  if @is_mid_line and is_new_file { lines.add_labeled(edit stream, label, "\n", ending) }
+  lines.add_labeled(edit stream, label, text, ending)
+  @is_mid_line = last_byte != '\n' and ending is not :final
 }

@@ -292,3 +292,16 @@ test "a log that pauses as it's first rotated isn't suspected of having hidden a
   for step in [:copy_file("a.log", "a.log.1"), Step.truncate("a.log")] { Folder.apply(step) }
   expect log.catch_up() == "" and log.tally == Tally { read_bytes: 15, gaps: 1 }
 }
+
+test "a long line whose end is lost isn't joined to the next line" {
+  var log = log_a(), stream = List<u8>()
+  Folder.write("a.log", "long line\n")
+  log.survey_twice()
+  expect log.take_turn(edit stream, 4)
+
+  Folder.rotate("a", kept: 0)
+  Folder.write("a.log", "new\n")
+  log.survey_twice()
+  _ = log.take_turn(edit stream, 4)
+  expect stream == "a+\tlong\na\t\na\tnew\n"
+}
