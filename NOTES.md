@@ -2,11 +2,19 @@
 
 ## Open questions about the spec
 - **Where are the logs, and what are they called?** The spec doesn't say. They're taken to be in one
-  folder, as `NAME.log`, with rotated files beside them that are named as logrotate names them.
+  folder, as `NAME.log`, with rotated files beside them that are named as logrotate names them. A
+  rotator that counts upward, so that `.1` is the oldest, would be read in the wrong order.
 - **What does the limit on open files count?** It's taken to count every descriptor of the process,
   as the kernel's does, and not only the logs.
 - **What if an older file turns up after a newer one has been begun?** Printing it would break the
   order, which the spec makes a rule. So it's left unread, and the account shows it.
+- **Can a file system without birth times be used?** It's allowed, but there a file is known only by
+  its inode, name and bytes. If a new live file gets the inode of one that wasn't held, and repeats
+  all the bytes that are checked, nothing tells them apart, and rules 3 to 5 can fail. That includes
+  a file that was last seen empty. On any file system, the same goes for a file that's truncated and
+  then refilled with those bytes.
+- **Should a restart go on from where the last run stopped?** The spec doesn't say, so that's the
+  option `--state`.
 
 ## What must always hold
 1. The follower never has more files open than its limit.
@@ -14,4 +22,34 @@
 3. A scooter's lines come out in the order that it wrote them, each once, across rotations.
 4. A new file never starts at an old file's position just because it got the same inode number.
 5. When lines vanish unread, the account says so.
-6. A deleted file that's being held isn't let go while it has unread lines.
+6. A deleted file that's being held isn't let go while it has unread lines, except at a stop.
+
+## Other rules
+- The limit is the lower of `--max-open` and the hard limit that was inherited. An inherited soft
+  limit isn't seen, because the runtime raises it before the program starts.
+- A limit that's too low to run with is refused. The lowest that's accepted can vary by two.
+- No log holds more than half of the spare handles, rounded up.
+- A live file that has been seen to get truncated isn't held, since that wouldn't save it.
+- A line is printed once it has its newline, or once a newer file shows that the writer has left.
+- A line of over 64 KiB comes in pieces, each but the last with `+` after its label. If the rest is
+  lost, the last piece is empty.
+- Lines are passed on as bytes. In a label, `%`, `+`, spaces and all but printable ASCII are
+  percent-encoded.
+- Lines that a second writer adds to an old file are printed when they're seen, after newer lines.
+- Only regular files count. Links and subfolders are ignored.
+- A number of up to five digits after `.log.` is a rotation's number, and any other is a stamp.
+- A known file that's given any other name in the folder stays with its log. One that was never seen
+  under its log's names can't be traced, and if it's called `OTHER.log`, it's a log of its own.
+- A file that's copied and then deleted, and not truncated, may be printed twice.
+- A gap is counted whenever a loss can't be ruled out. So a log that keeps no old file, or is copied
+  and truncated, has one at each rotation, even if nothing was missed.
+- A held file that's deleted with no successor is let go after a minute without a write.
+- A file that can't be read holds up its own log until it can be, and no other.
+- If the folder is moved away, it's still followed until another takes its place.
+- A stop spends up to 3 s reading deleted files that are held, and counts the rest as lost. If nobody
+  reads the output, it's killed after 10 s.
+- The state is saved at a stop, and within 10 s of printing. After a kill or a failed write, the
+  lines since then are printed again. A damaged state, or one that's in use, is refused.
+- The account's totals carry on across runs that share a state.
+- If the account or the state can't be saved, that's reported once, and the stream goes on.
+- It refuses to start if standard output is one of the logs.

@@ -43,9 +43,8 @@ pub fn find_files(label: Str, listed: [Text], known: [LogFile]) -> Findings {
   Findings { known: findings, newcomers }
 }
 
-// Returns the log's files, from the oldest. They're looked up from the newest, which is the way
-// that a rotation moves them, so that none can slip past. One that's met twice is where it was
-// last.
+// Returns the log's files, from the oldest. They're looked up from the newest, the way that a
+// rotation moves them, so that none can slip past. One that's met twice is where it was met last.
 fn look_up(label: Str, listed: [Text]) -> List<Entry> {
   var wanted = Set.of(listed)
   wanted.add(names.live_name(label))

@@ -40,8 +40,7 @@ pub fn Mark.new(excerpt: Excerpt) -> Mark {
   }
 }
 
-// Returns a mark at `position`, for an excerpt from `start_of_excerpt_before(position)` up to
-// there.
+// Returns a mark at `position`. The excerpt runs from `start_of_excerpt_before(position)` to it.
 pub fn Mark.after(excerpt: Excerpt, position: Size) -> Mark {
   require excerpt.bytes.size == min(position, recent_size)
 
