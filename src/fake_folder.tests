@@ -14,7 +14,16 @@ pub type Step =
   | copy_file(Text, Text)
   | truncate(Text)
 
-data Node { bytes: List<u8> = [], born: Int, changed: FileTime, modified: Moment }
+// Where and when a run of bytes was begun. It stays with them when they're renamed or copied, and a
+// file that's truncated gets a new one.
+pub data Origin { name: Text, step: Int }
+
+// A log's files at one moment. Those that are neither named nor held have gone.
+pub data Truth { step: Int, written: Map<Origin, Text>, named: Set<Origin>, held: Set<Origin> }
+
+pub fn Truth.can_reach(self, origin: Origin) -> Bool { @named.has(origin) or @held.has(origin) }
+
+data Node { bytes: List<u8> = [], origin: Origin, born: Int, changed: FileTime, modified: Moment }
 
 pub shared type FakeFolder {
   pub has_birth_times: Bool = true,
@@ -29,21 +38,29 @@ pub shared type FakeFolder {
   pub held: Map<Handle, Int> = Map(),
   pub last_handle: Int = 0,
   pub step_count: Int = 0,
+  pub written: Map<Origin, Text> = Map(),  // all that was ever appended, from the oldest
 }
 
 pub fn FakeFolder.apply(edit self, step: Step) {
   @step_count += 1
   match step {
     :create(name) => _ = @inode_of(name)
-    :append(name, text) => @rewrite(name, @contents(name) + text.bytes)
+    :append(name, text) => {
+      node = @node_of(name)
+      @written[node.origin].add(text)
+      @rewrite(name, node.bytes + text.bytes, node.origin)
+    }
     :rename(from, to) => {
       inode = @inodes.swap_remove(from) else return
       @inodes[to] = inode
       @nodes[inode].changed = @change_time()
     }
     :remove(name) => @nodes[@inodes.swap_remove(name) else return].changed = @change_time()
-    :copy_file(from, to) => @rewrite(to, @contents(from))
-    :truncate(name) => @rewrite(name, [])
+    :copy_file(from, to) => {
+      node = @node_of(from)
+      @rewrite(to, node.bytes, node.origin)
+    }
+    :truncate(name) => @rewrite(name, [], @begin(name))
   }
 }
 
@@ -77,20 +94,50 @@ fn FakeFolder.inode_of(edit self, name: Str) -> Int {
     var inode = 1
     while in_use.has(inode) { inode += 1 }
     @inodes[name] = inode
-    @nodes[inode] = Node { born: @step_count, changed: @change_time(), modified: @now }
+    origin = @begin(name)
+    @nodes[inode] = Node { origin, born: @step_count, changed: @change_time(), modified: @now }
   }
 
   @inodes[name]
 }
 
-fn FakeFolder.contents(edit self, name: Str) -> List<u8> {
+fn FakeFolder.node_of(edit self, name: Str) -> Node {
   inode = @inode_of(name)
-  @nodes[inode].bytes
+  @nodes[inode]
 }
 
-fn FakeFolder.rewrite(edit self, name: Str, take bytes: List<u8>) {
+fn FakeFolder.rewrite(edit self, name: Str, take bytes: List<u8>, take origin: Origin) {
   inode = @inode_of(name)
-  @nodes[inode] = Node { bytes, born: @nodes[inode].born, changed: @change_time(), modified: @now }
+  @nodes[inode] = Node {
+    bytes,
+    origin,
+    born: @nodes[inode].born,
+    changed: @change_time(),
+    modified: @now,
+  }
+}
+
+fn FakeFolder.begin(edit self, name: Str) -> Origin {
+  origin = Origin { name, step: @step_count }
+  @written[origin] = ""
+  origin
+}
+
+// Returns what there is to know of the files that were begun under this name. Only `handles` count
+// as held, since one that was opened on the wrong file stays open for a while too.
+pub fn FakeFolder.truth(self, name: Str, handles: [Handle]) -> Truth {
+  var written = copy @written
+  written.retain((origin, _) => origin.name == name)
+  Truth {
+    step: @step_count,
+    written,
+    named: @origins_of(@inodes.values(), name),
+    held: @origins_of(handles.map(handle => @held[handle]), name),
+  }
+}
+
+fn FakeFolder.origins_of(self, inodes: [Int], name: Str) -> Set<Origin> {
+  Set.of(inodes.map(inode => copy @nodes[inode].origin).filter(origin => origin.name == name))
 }
 
 fn FakeFolder.let_writer_act(edit self) {

@@ -147,6 +147,18 @@ test "ordinary rotations aren't losses" {
   expect log.tally == Tally { read_bytes: 25 } and Log.lines.is_empty()
 }
 
+test "without birth times, ordinary rotations of files that differ aren't losses" {
+  Folder.has_birth_times = false
+  var log = log_a()
+  for n in 0..5 {
+    Folder.rotate("a", kept: 1)
+    Folder.write("a.log", "{n}\n")
+    expect log.catch_up() == "{n}"
+  }
+
+  expect log.tally == Tally { read_bytes: 10 }
+}
+
 test "a log's habits are learned as it's followed, and give an estimate of what a gap hid" {
   var log = log_a()
   for second in 0..=35 {

@@ -1,16 +1,19 @@
 // Scooters write and their logs rotate at random, between any two of the follower's system calls.
 import random
 import system { FakeLog }
-import ./fake_folder { FakeFolder, Step, rotation }
+import ./fake_folder { FakeFolder, Step, Truth, rotation }
 import ./folder { Folder }
+import ./followed { FollowedLog }
 import ./follower { Follower, Settings }
+import ./witness { Witness }
 
 with Folder = FakeFolder {}, Log = FakeLog.new()
 
 type Style = numbered | stamped | copied_to_number | copied_to_stamp
 type Kept = Int where 0 <= it <= 3
 type MaxHeld = Int where 0 <= it <= 6
-type Pace = Int where 1 <= it <= 9  // how busy the writers are, next to the follower
+type Pace = Int where 1 <= it <= 9
+type Calm = Int where 0 <= it <= 4
 
 const rotations = 8
 
@@ -63,21 +66,60 @@ fn plan(edit scooters: List<Scooter>, edit rng: random.Rng) {
   }
 }
 
-// Returns the stream. The follower is given few turns between surveys, so backlogs build up.
-fn follow(edit follower: Follower, edit rng: random.Rng) -> Text {
-  var stream = List<u8>()
+// - `pace`: how busy the writers are, next to the follower.
+// - `calm`: how many surveys in four they leave alone.
+data Race {
+  seed: u32,
+  pace: Pace,
+  calm: Calm,
+  max_held: MaxHeld,
+  style: Style,
+  has_birth_times: Bool,
+}
+
+fn Race.is_renamed(self) -> Bool { @style is :numbered | :stamped }
+
+data Run { race: Race, follower: Follower, witnesses: List<Witness>, stream: List<u8> = [] }
+
+fn truth_of(follower: Follower, label: Str) -> Truth {
+  handles = follower.logs.flat_map(log => log.trail.files.filter_map(file => file.handle))
+  Folder.truth("{label}.log", handles)
+}
+
+fn Run.survey(edit self, is_calm: Bool) {
+  before = @witnesses.map(witness => truth_of(@follower, witness.label))
+  if is_calm { Folder.step_chance = 0.0 }
+  @follower.survey()
+  Folder.step_chance = F64(@race.pace) / 10
+
+  expect Folder.held.size <= @race.max_held
+  for index, edit witness in @witnesses {
+    witness.check_survey(
+      before[index],
+      truth_of(@follower, witness.label),
+      log_of(@follower, witness.label),
+    )
+  }
+}
+
+fn Run.catch_up(edit self) {
+  loop {
+    lines = @follower.next_lines()
+    if lines.is_empty() { return }
+    @stream.append(lines)
+  }
+}
+
+// The follower is given few turns between surveys, so backlogs build up.
+fn Run.follow(edit self, edit rng: random.Rng) {
   while not Folder.pending.is_empty() {
-    follower.survey()
-    expect Folder.held.size <= follower.settings.max_held
-    for _ in 0..rng.below(4) { stream.append(follower.next_lines()) }
+    for _ in 0..rng.below(4 * @race.pace) { Folder.apply(Folder.pending.pop_front() else break) }
+    @survey(is_calm: rng.below(4) < @race.calm)
+    for _ in 0..rng.below(4) { @stream.append(@follower.next_lines()) }
   }
 
-  for _ in 0..2 { follower.survey() }
-  loop {
-    lines = follower.next_lines()
-    if lines.is_empty() { return stream.utf8_lossy() }
-    stream.append(lines)
-  }
+  for _ in 0..2 { @survey(is_calm: true) }
+  @catch_up()
 }
 
 // Returns the numbers of a scooter's lines in the stream. The start of a line whose end was lost
@@ -89,60 +131,57 @@ fn numbers_of(scooter: Scooter, stream: Str) -> List<Int> {
   })
 }
 
-fn play(
-  seed: u32,
-  pace: Pace,
-  max_held: MaxHeld,
-  style: Style,
-  kept: Size,
-  check: fn(Scooter, [Int], Follower),
-) {
-  var rng = random.new(seed), follower = Follower.new(Settings { max_held, turn_size: 16 })
-  var scooters = ["a", "b", "c"].map(label => Scooter { label, style, kept })
+fn log_of(follower: Follower, label: Str) -> read FollowedLog {
+  follower.logs.first_where(log => log.label == label) else panic("it's followed")
+}
+
+fn play(race: Race, kept: Size, check: fn(Scooter, [Int], FollowedLog)) {
+  Folder.has_birth_times = race.has_birth_times
+  var rng = random.new(race.seed)
+  var scooters = ["a", "b", "c"].map(label => Scooter { label, style: race.style, kept })
   for edit scooter in scooters {
     for step in scooter.write("{scooter.label}.log") { Folder.apply(step) }
   }
 
-  follower.survey()
+  goes_by_bytes = not (race.has_birth_times and race.is_renamed())
+  var run = Run {
+    race,
+    follower: Follower.new(Settings { max_held: race.max_held, turn_size: 16 }),
+    witnesses: scooters.map(scooter => Witness { label: scooter.label, goes_by_bytes }),
+  }
+
+  run.survey(is_calm: true)
   plan(edit scooters, edit rng)
-  Folder.rng = random.stream(seed, 1)
-  Folder.step_chance = F64(pace) / 10
-  stream = follow(edit follower, edit rng)
-  for scooter in scooters { check(scooter, numbers_of(scooter, stream), follower) }
+  Folder.rng = random.stream(race.seed, 1)
+  run.follow(edit rng)
+  stream = run.stream.utf8_lossy()
+  for scooter in scooters {
+    check(scooter, numbers_of(scooter, stream), log_of(run.follower, scooter.label))
+  }
 }
 
-test "if no file is deleted, every line comes out once and in order" (
-  seed: u32,
-  pace: Pace,
-  max_held: MaxHeld,
-  style: Style,
-  has_birth_times: Bool,
-) {
-  Folder.has_birth_times = has_birth_times
-  play(seed, pace, max_held, style, kept: rotations, (scooter, numbers, _) => {
+test "if no file is deleted, every line comes out once and in order" (race: Race) {
+  play(race, kept: rotations, (scooter, numbers, log) => {
     expect numbers == List.filled_by(scooter.lines, i => i)
+    expect log.tally.lost_bytes == 0
+
+    // Without birth times, a file that was seen empty and then renamed could be another.
+    if race.is_renamed() and race.has_birth_times { expect log.tally.gaps == 0 }
   })
 }
 
 test "if files are deleted, the lines stay in order and no loss is silent" (
-  seed: u32,
-  pace: Pace,
-  max_held: MaxHeld,
-  style: Style,
+  race: Race,
   kept: Kept,
-  has_birth_times: Bool,
 ) {
-  Folder.has_birth_times = has_birth_times
-  play(seed, pace, max_held, style, kept, (scooter, numbers, follower) => {
+  play(race, kept, (scooter, numbers, log) => {
     expect numbers == Set.of(numbers).keys().sorted()
     expect numbers.last() == scooter.lines - 1
 
-    log = follower.logs.first_where(log => log.label == scooter.label) else panic("it's followed")
-    is_loss_shown = log.tally.lost_bytes > 0 or log.tally.gaps > 0
-
     // Without birth times, a new live file with the inode of one that was seen empty, or with the
     // same first bytes, looks just like that file. So no follower could know of its loss.
-    if has_birth_times { expect numbers.size == scooter.lines or is_loss_shown }
+    is_loss_shown = log.tally.lost_bytes > 0 or log.tally.gaps > 0
+    if race.has_birth_times { expect numbers.size == scooter.lines or is_loss_shown }
     if numbers.size == scooter.lines { expect log.tally.lost_bytes == 0 }
   })
 }

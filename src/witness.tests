@@ -1,0 +1,63 @@
+// Checks a log's account against what really happened in the fake folder.
+import ./fake_folder { Origin, Truth }
+import ./folder { opening_size }
+import ./followed { FollowedLog }
+
+// Only its lines' numbers tell a scooter's file from its others.
+fn is_anonymous(text: Str) -> Bool {
+  not text.bytes.first_items(opening_size).any(c => c.is_digit())
+}
+
+// A survey is calm if nothing happens in the folder while it runs, so that it has to see it all.
+pub data Witness {
+  label: Text,
+  // Without birth times, or in a log that's truncated, files are only known by their bytes. One
+  // that was last seen anonymous looks just like the next, so no follower could account for it
+  // exactly.
+  goes_by_bytes: Bool,
+  mistakable: Set<Origin> = Set(),
+  surely_seen: Map<Origin, Int> = Map(),  // each file's size at its last calm survey
+  maybe_seen: Map<Origin, Int> = Map(),   // its size after the last survey that it lived to see
+  accounted: Int = 0,                     // bytes that are read, waiting or counted as lost
+  unaccounted: Int = 0,                   // all the other bytes, at the last calm survey
+  earlier_gaps: Int = 0,                  // gaps that can't stand for any later loss
+}
+
+pub fn Witness.check_survey(edit self, before: Truth, after: Truth, log: FollowedLog) {
+  @note_files(before, after)
+
+  // Each byte that was seen is counted once. If all the surveys are calm, the two bounds are equal.
+  accounted = log.tally.read_bytes + log.tally.lost_bytes + log.trail.unread(:generation)
+  expect accounted >= @accounted
+  expect accounted >= @surely_seen.values().sum()
+  expect accounted <= @maybe_seen.values().sum()
+  expect log.trail.unread(:late) == 0
+  @accounted = accounted
+  if before.step == after.step { @check_gaps(after, log.tally.gaps) }
+}
+
+fn Witness.note_files(edit self, before: Truth, after: Truth) {
+  for origin, text in after.written {
+    if not before.can_reach(origin) and origin.step <= before.step { continue }
+    @maybe_seen[origin] = text.size
+    if @goes_by_bytes and is_anonymous(before.written.get(origin) else "") {
+      @mistakable.add(origin)
+    } else if before.step == after.step {
+      _ = @mistakable.swap_remove(origin)
+      @surely_seen[origin] = text.size
+    }
+  }
+}
+
+// A byte that isn't accounted for vanished unseen. Each time that more do, it takes a new gap.
+fn Witness.check_gaps(edit self, truth: Truth, gaps: Int) {
+  unaccounted = truth.written.values().sum(text => text.size) - @accounted
+  newest = truth.written.keys().last()
+  is_excused = @mistakable.any(origin => origin != newest or not truth.can_reach(origin))
+  if unaccounted > @unaccounted and not is_excused { expect gaps > @earlier_gaps }
+  @unaccounted = unaccounted
+  @mistakable.retain(origin => truth.can_reach(origin))
+
+  // While the log has no file, its last gap is still open.
+  if not truth.named.is_empty() { @earlier_gaps = gaps }
+}
