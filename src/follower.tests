@@ -115,3 +115,22 @@ test "at a stop, deleted files go first, and what's left in them is counted as l
   follower.let_go()
   expect follower.logs.map(log => log.tally.lost_bytes) == [0, 4] and Folder.held.is_empty()
 }
+
+test "a held file that's deleted while its log can't be surveyed isn't let go" {
+  var follower = Follower.new(Settings { max_held: 1 })
+  Folder.write("a.log", "one\n")
+  follower.survey()
+  expect follower.next_text() == "a\tone\n"
+
+  // The handle would be better spent on b.log, if a.log were still there.
+  Folder.write("a.log", "two\n")
+  Folder.rotate("a", kept: 0)
+  Folder.denied = ["a.log"]
+  Folder.write("b.log", "hello\n")
+  follower.survey()
+  expect follower.next_text() == "b\thello\n"
+
+  Folder.denied = []
+  follower.survey()
+  expect follower.next_text() == "a\ttwo\n"
+}

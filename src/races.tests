@@ -77,6 +77,8 @@ data Race {
   has_birth_times: Bool,
 }
 
+fn Race.step_chance(self) -> F64 { F64(@pace) / 10 }
+
 fn Race.is_renamed(self) -> Bool { @style is :numbered | :stamped }
 
 data Run { race: Race, follower: Follower, witnesses: List<Witness>, stream: List<u8> = [] }
@@ -90,7 +92,7 @@ fn Run.survey(edit self, is_calm: Bool) {
   before = @witnesses.map(witness => truth_of(@follower, witness.label))
   if is_calm { Folder.step_chance = 0.0 }
   @follower.survey()
-  Folder.step_chance = F64(@race.pace) / 10
+  Folder.step_chance = @race.step_chance()
 
   expect Folder.held.size <= @race.max_held
   for index, edit witness in @witnesses {
@@ -102,32 +104,44 @@ fn Run.survey(edit self, is_calm: Bool) {
   }
 }
 
+// The writers pause until the follower has nothing more to print.
 fn Run.catch_up(edit self) {
+  @survey(is_calm: true)
+  Folder.step_chance = 0.0
   loop {
     lines = @follower.next_lines()
-    if lines.is_empty() { return }
+    if lines.is_empty() { break }
     @stream.append(lines)
   }
+
+  Folder.step_chance = @race.step_chance()
+  for edit witness in @witnesses { witness.note_caught_up(truth_of(@follower, witness.label)) }
 }
 
-// The follower is given few turns between surveys, so backlogs build up.
+// The follower is mostly given few turns between surveys, so backlogs build up.
 fn Run.follow(edit self, edit rng: random.Rng) {
   while not Folder.pending.is_empty() {
     for _ in 0..rng.below(4 * @race.pace) { Folder.apply(Folder.pending.pop_front() else break) }
-    @survey(is_calm: rng.below(4) < @race.calm)
+    is_calm = rng.below(4) < @race.calm
+    if is_calm and rng.chance(0.2) { @catch_up() } else { @survey(is_calm) }
     for _ in 0..rng.below(4) { @stream.append(@follower.next_lines()) }
   }
 
-  for _ in 0..2 { @survey(is_calm: true) }
+  @survey(is_calm: true)
   @catch_up()
+}
+
+fn lines_of(label: Str, stream: Str) -> List<Str> {
+  from stream
+
+  stream.lines().filter_map(line => line.strip_prefix("{label}\t"))
 }
 
 // Returns the numbers of a scooter's lines in the stream. The start of a line whose end was lost
 // can't be there, and nor can a line under another scooter's label.
 fn numbers_of(scooter: Scooter, stream: Str) -> List<Int> {
-  stream.lines().filter_map(line => {
-    text = try line.strip_prefix("{scooter.label}\t")
-    text.trim_prefix("{scooter.label} ").to_int() else panic("a broken line: {line}")
+  lines_of(scooter.label, stream).map(line => {
+    line.trim_prefix("{scooter.label} ").to_int() else panic("a broken line: {line}")
   })
 }
 
@@ -155,6 +169,10 @@ fn play(race: Race, kept: Size, check: fn(Scooter, [Int], FollowedLog)) {
   Folder.rng = random.stream(race.seed, 1)
   run.follow(edit rng)
   stream = run.stream.utf8_lossy()
+  for witness in run.witnesses {
+    witness.check_lines(truth_of(run.follower, witness.label), lines_of(witness.label, stream))
+  }
+
   for scooter in scooters {
     check(scooter, numbers_of(scooter, stream), log_of(run.follower, scooter.label))
   }

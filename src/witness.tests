@@ -1,4 +1,4 @@
-// Checks a log's account against what really happened in the fake folder.
+// Checks a log's lines and its account against what really happened in the fake folder.
 import ./fake_folder { Origin, Truth }
 import ./folder { opening_size }
 import ./followed { FollowedLog }
@@ -17,14 +17,16 @@ pub data Witness {
   goes_by_bytes: Bool,
   mistakable: Set<Origin> = Set(),
   surely_seen: Map<Origin, Int> = Map(),  // each file's size at its last calm survey
-  maybe_seen: Map<Origin, Int> = Map(),   // its size after the last survey that it lived to see
-  accounted: Int = 0,                     // bytes that are read, waiting or counted as lost
-  unaccounted: Int = 0,                   // all the other bytes, at the last calm survey
-  earlier_gaps: Int = 0,                  // gaps that can't stand for any later loss
+  maybe_seen: Map<Origin, Int> = Map(),  // its size after the last survey that it lived to see
+  accounted: Int = 0,  // bytes that are read, waiting or counted as lost
+  unaccounted: Int = 0,  // all the other bytes, at the last calm survey
+  earlier_gaps: Int = 0,  // gaps that can't stand for any later loss
+  owed: Set<Text> = Set(),  // lines that nothing can excuse the follower from printing
 }
 
 pub fn Witness.check_survey(edit self, before: Truth, after: Truth, log: FollowedLog) {
   @note_files(before, after)
+  for origin in before.held.difference(before.named) { @owe(before.written[origin]) }
 
   // Each byte that was seen is counted once. If all the surveys are calm, the two bounds are equal.
   accounted = log.tally.read_bytes + log.tally.lost_bytes + log.trail.unread(:generation)
@@ -60,4 +62,29 @@ fn Witness.check_gaps(edit self, truth: Truth, gaps: Int) {
 
   // While the log has no file, its last gap is still open.
   if not truth.named.is_empty() { @earlier_gaps = gaps }
+}
+
+fn Witness.owe(edit self, text: Str) {
+  for line in finished_lines(text) { @owed.add(line) }
+}
+
+fn finished_lines(text: Str) -> List<Str> {
+  (finished, some(_)) = text.cut_last('\n') else return []
+  finished.split('\n').list()
+}
+
+// The follower has had a calm survey, and then as many turns as it wanted.
+pub fn Witness.note_caught_up(edit self, truth: Truth) {
+  for origin in truth.named { @owe(truth.written[origin]) }
+}
+
+// `printed` are the log's lines in the stream.
+pub fn Witness.check_lines(self, truth: Truth, printed: [Str]) {
+  for line in @owed { expect printed.has(line) }
+
+  // Each file is read from its start, and only its end can be lost.
+  for _, text in truth.written {
+    is_printed = finished_lines(text).map(line => printed.has(line))
+    expect is_printed.reversed().is_sorted()
+  }
 }
