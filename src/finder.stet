@@ -19,8 +19,9 @@ pub fn find_files(label: Str, listed: [Text], known: [LogFile]) -> Findings {
   var unclaimed = Map.of(entries, entry => (entry.status.identity, entry))
   var findings = List.filled(known.size, Finding.not_found)
 
-  // A missing file and the one that took its inode can both be known, so the newer asks first.
+  // If two files could still claim one entry, the newer asks first.
   for index, file in reverse known {
+    if has_been_replaced(file, known) { continue }
     entry = unclaimed.get(file.seen.mark.identity) else {
       if look_through_handle(file) is some(seen) { findings[index] = :only_held(seen) }
       continue
@@ -41,6 +42,15 @@ pub fn find_files(label: Str, listed: [Text], known: [LogFile]) -> Findings {
   }
 
   Findings { known: findings, newcomers }
+}
+
+// A missing file and the one that took its inode can both be known. The missing one can't come
+// back, even if that inode is truncated and gets its bytes again.
+fn has_been_replaced(file: LogFile, known: [LogFile]) -> Bool {
+  file.is_missing()
+    and known.any(
+      other => other.misses == 0 and other.seen.mark.identity == file.seen.mark.identity
+    )
 }
 
 // Returns the log's files, from the oldest. They're looked up from the newest, the way that a

@@ -317,3 +317,17 @@ test "a long line whose end is lost isn't joined to the next line" {
   _ = log.take_turn(edit stream, 4)
   expect stream == "a+\tlong\na\t\na\tnew\n"
 }
+
+test "a file that was truncated doesn't come back ahead of the one that replaced it" {
+  var log = log_a()
+  Folder.write("a.log", "at ")
+  log.survey_twice()
+
+  Folder.apply(:truncate("a.log"))
+  Folder.write("a.log", "one\n")
+  log.survey(["a.log"])
+
+  for step in [:copy_file("a.log", "a.log.1"), Step.truncate("a.log")] { Folder.apply(step) }
+  Folder.write("a.log", "at two\n")
+  expect log.catch_up() == "one at two"
+}

@@ -49,7 +49,7 @@ pub fn LogFile.unread(self) -> Int { @seen.status.size - @seen.mark.position }
 
 pub fn LogFile.is_settled(self) -> Bool { @listings >= listings_to_be_sure }
 
-fn LogFile.is_missing(self) -> Bool { @misses > 0 and @handle is none }
+pub fn LogFile.is_missing(self) -> Bool { @misses > 0 and @handle is none }
 
 // Returns whether only its handle keeps the file within reach.
 pub fn LogFile.is_pinned(self) -> Bool { @misses > 0 and @handle is not none }
