@@ -27,6 +27,7 @@ pub fn find_files(label: Str, listed: [Text], known: [LogFile]) -> Findings {
       continue
     }
 
+    if would_jump_the_queue(file, entry, findings[index + 1..]) { continue }
     findings[index] = :listed(recognize(file, entry) else continue)
     _ = unclaimed.swap_remove(file.seen.mark.identity)
   }
@@ -51,6 +52,17 @@ fn has_been_replaced(file: LogFile, known: [LogFile]) -> Bool {
     and known.any(
       other => other.misses == 0 and other.seen.mark.identity == file.seen.mark.identity
     )
+}
+
+// Newcomers are put after a missing file. Without a birth time, a file that seems to be that one,
+// but is newer than they are, has only got its inode. An empty newcomer shows nothing, since it may
+// have been set aside as a copy until now.
+fn would_jump_the_queue(file: LogFile, entry: Entry, later: [Finding]) -> Bool {
+  if not file.is_missing() or file.seen.mark.born is not none { return false }
+  later.any(finding => {
+    :listed(seen) = finding else return false
+    seen.status.size > 0 and seen.rank is not :stray and seen.rank.is_older_than(entry.rank)
+  })
 }
 
 // Returns the log's files, from the oldest. They're looked up from the newest, the way that a

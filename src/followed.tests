@@ -331,3 +331,29 @@ test "a file that was truncated doesn't come back ahead of the one that replaced
   Folder.write("a.log", "at two\n")
   expect log.catch_up() == "one at two"
 }
+
+test "without birth times, a missing file's place isn't taken by a later one with its inode" {
+  Folder.has_birth_times = false
+  var log = log_a()
+  Folder.write("a.log", "at ")
+  log.survey_twice()
+
+  Folder.write("a.log-1", "one\n")
+  Folder.apply(:remove("a.log"))
+  log.survey(["a.log-1"])
+
+  Folder.write("a.log-2", "at two\n")
+  expect Folder.inodes["a.log-2"] == 1 and log.catch_up() == "one at two"
+}
+
+test "without birth times, a missing file comes back even if an empty one was put after it" {
+  Folder.has_birth_times = false
+  var log = log_a()
+  Folder.write("a.log", "one\n")
+  expect log.catch_up() == "one"
+
+  Folder.write("a.log-1", "")
+  Folder.apply(:rename("a.log", "a.log-2"))
+  log.survey(["a.log-1"])
+  expect log.catch_up() == "" and log.tally == Tally { read_bytes: 4 }
+}
