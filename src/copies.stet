@@ -35,6 +35,7 @@ fn follow_into_copy(file: LogFile, index: Size, edit findings: Findings) {
 
   for place, newcomer in copy findings.newcomers {
     if newcomer.rank is :live { continue }
+    if finder.would_jump_ahead(newcomer.rank, findings.known[index + 1..]) { return }
 
     // The follower may have read lines that were written after the copy was made.
     position = min(mark.position, newcomer.status.size)

@@ -27,7 +27,11 @@ pub fn find_files(label: Str, listed: [Text], known: [LogFile]) -> Findings {
       continue
     }
 
-    if would_jump_the_queue(file, entry, findings[index + 1..]) { continue }
+    // Newcomers are put after a missing file. Without a birth time, a file that seems to be that
+    // one, but is newer than they are, has only got its inode.
+    is_doubtful = file.is_missing() and file.seen.mark.born is none
+    if is_doubtful and would_jump_ahead(entry.rank, findings[index + 1..]) { continue }
+
     findings[index] = :listed(recognize(file, entry) else continue)
     _ = unclaimed.swap_remove(file.seen.mark.identity)
   }
@@ -54,14 +58,12 @@ fn has_been_replaced(file: LogFile, known: [LogFile]) -> Bool {
     )
 }
 
-// Newcomers are put after a missing file. Without a birth time, a file that seems to be that one,
-// but is newer than they are, has only got its inode. An empty newcomer shows nothing, since it may
-// have been set aside as a copy until now.
-fn would_jump_the_queue(file: LogFile, entry: Entry, later: [Finding]) -> Bool {
-  if not file.is_missing() or file.seen.mark.born is not none { return false }
+// Returns whether a file of this rank is too new to go before the `later` ones. An empty one shows
+// nothing, since it may have been set aside as a copy while newer files were met.
+pub fn would_jump_ahead(rank: Rank, later: [Finding]) -> Bool {
   later.any(finding => {
     :listed(seen) = finding else return false
-    seen.status.size > 0 and seen.rank is not :stray and seen.rank.is_older_than(entry.rank)
+    seen.status.size > 0 and seen.rank is not :stray and seen.rank.is_older_than(rank)
   })
 }
 

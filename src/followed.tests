@@ -357,3 +357,18 @@ test "without birth times, a missing file comes back even if an empty one was pu
   log.survey(["a.log-1"])
   expect log.catch_up() == "" and log.tally == Tally { read_bytes: 4 }
 }
+
+test "without birth times, a deleted file isn't followed into a later one as if that were its copy" {
+  Folder.has_birth_times = false
+  var log = log_a()
+  Folder.write("a.log", "at ")
+  log.survey_twice()
+
+  Folder.write("a.log-1", "one\n")
+  Folder.write("a.log-2", "at two\n")
+  Folder.apply(:remove("a.log"))
+  log.survey(["a.log-1"])
+
+  Folder.write("a.log", "three\n")
+  expect Folder.inodes["a.log"] == 1 and log.catch_up() == "one at two three"
+}

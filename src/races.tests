@@ -1,4 +1,5 @@
 // Scooters write and their logs rotate at random, between any two of the follower's system calls.
+import bytes
 import random
 import system { FakeLog }
 import ./fake_folder { FakeFolder, Step, Truth, rotation }
@@ -75,6 +76,7 @@ data Race {
   max_held: MaxHeld,
   style: Style,
   has_birth_times: Bool,
+  is_restarted: Bool,
 }
 
 fn Race.step_chance(self) -> F64 { F64(@pace) / 10 }
@@ -88,10 +90,14 @@ fn truth_of(follower: Follower, label: Str) -> Truth {
   Folder.truth("{label}.log", handles)
 }
 
-fn Run.survey(edit self, is_calm: Bool) {
-  before = @witnesses.map(witness => truth_of(@follower, witness.label))
+fn Run.survey(edit self, is_calm: Bool, is_last: Bool = false) {
+  var before = @witnesses.map(witness => truth_of(@follower, witness.label))
+  if is_last {
+    for edit truth in before { truth.held = Set() }
+  }
+
   if is_calm { Folder.step_chance = 0.0 }
-  @follower.survey()
+  if is_last { @follower.let_go() } else { @follower.survey() }
   Folder.step_chance = @race.step_chance()
 
   expect Folder.held.size <= @race.max_held
@@ -118,6 +124,17 @@ fn Run.catch_up(edit self) {
   for edit witness in @witnesses { witness.note_caught_up(truth_of(@follower, witness.label)) }
 }
 
+// A kill is taken to come just after a save. A later one only prints some lines again.
+fn Run.restart(edit self, is_killed: Bool) {
+  for edit witness in @witnesses { witness.note_stop(truth_of(@follower, witness.label)) }
+  settings = @follower.settings
+  if not is_killed { @survey(is_calm: false, is_last: true) }
+
+  logs = bytes.try_decode<List<FollowedLog>>(bytes.encode(@follower.logs)) else panic("it reads")
+  Folder.keep_only(Set())
+  @follower = Follower.new(settings, logs)
+}
+
 // The follower is mostly given few turns between surveys, so backlogs build up.
 fn Run.follow(edit self, edit rng: random.Rng) {
   while not Folder.pending.is_empty() {
@@ -125,6 +142,7 @@ fn Run.follow(edit self, edit rng: random.Rng) {
     is_calm = rng.below(4) < @race.calm
     if is_calm and rng.chance(0.2) { @catch_up() } else { @survey(is_calm) }
     for _ in 0..rng.below(4) { @stream.append(@follower.next_lines()) }
+    if @race.is_restarted and rng.chance(0.3) { @restart(is_killed: rng.chance(0.5)) }
   }
 
   @survey(is_calm: true)

@@ -17,16 +17,17 @@ pub data Witness {
   goes_by_bytes: Bool,
   mistakable: Set<Origin> = Set(),
   surely_seen: Map<Origin, Int> = Map(),  // each file's size at its last calm survey
-  maybe_seen: Map<Origin, Int> = Map(),  // its size after the last survey that it lived to see
-  accounted: Int = 0,  // bytes that are read, waiting or counted as lost
-  unaccounted: Int = 0,  // all the other bytes, at the last calm survey
-  earlier_gaps: Int = 0,  // gaps that can't stand for any later loss
-  owed: Set<Text> = Set(),  // lines that nothing can excuse the follower from printing
+  maybe_seen: Map<Origin, Int> = Map(),   // its size after the last survey that it lived to see
+  accounted: Int = 0,                     // bytes that are read, waiting or counted as lost
+  unaccounted: Int = 0,                   // all the other bytes, at the last calm survey
+  earlier_gaps: Int = 0,                  // gaps that can't stand for any later loss
+  owed: Set<Text> = Set(),                // lines that were there when the follower caught up
+  pinned: Set<Origin> = Set(),            // files that were held when they were deleted
 }
 
 pub fn Witness.check_survey(edit self, before: Truth, after: Truth, log: FollowedLog) {
   @note_files(before, after)
-  for origin in before.held.difference(before.named) { @owe(before.written[origin]) }
+  @pinned.add_all(before.held.difference(before.named))
 
   // Each byte that was seen is counted once. If all the surveys are calm, the two bounds are equal.
   accounted = log.tally.read_bytes + log.tally.lost_bytes + log.trail.unread(:generation)
@@ -64,10 +65,6 @@ fn Witness.check_gaps(edit self, truth: Truth, gaps: Int) {
   if not truth.named.is_empty() { @earlier_gaps = gaps }
 }
 
-fn Witness.owe(edit self, text: Str) {
-  for line in finished_lines(text) { @owed.add(line) }
-}
-
 fn finished_lines(text: Str) -> List<Str> {
   (finished, some(_)) = text.cut_last('\n') else return []
   finished.split('\n').list()
@@ -75,16 +72,22 @@ fn finished_lines(text: Str) -> List<Str> {
 
 // The follower has had a calm survey, and then as many turns as it wanted.
 pub fn Witness.note_caught_up(edit self, truth: Truth) {
-  for origin in truth.named { @owe(truth.written[origin]) }
+  for origin in truth.named {
+    for line in finished_lines(truth.written[origin]) { @owed.add(line) }
+  }
 }
+
+// The follower is about to end, and what it holds goes with it.
+pub fn Witness.note_stop(edit self, truth: Truth) { @pinned = @pinned.difference(truth.held) }
 
 // `printed` are the log's lines in the stream.
 pub fn Witness.check_lines(self, truth: Truth, printed: [Str]) {
   for line in @owed { expect printed.has(line) }
 
   // Each file is read from its start, and only its end can be lost.
-  for _, text in truth.written {
+  for origin, text in truth.written {
     is_printed = finished_lines(text).map(line => printed.has(line))
     expect is_printed.reversed().is_sorted()
+    if @pinned.has(origin) { expect not is_printed.has(false) }
   }
 }
