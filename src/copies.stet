@@ -10,9 +10,13 @@ pub fn sort_out(known: [LogFile], edit findings: Findings) {
   if findings.newcomers.is_empty() { return }
 
   for index, file in known {
-    if file.seen.rank is :live and findings.known[index] is :not_found {
-      follow_into_copy(file, index, edit findings)
+    if file.seen.rank is not :live { continue }
+    if findings.known[index] is :listed(live) and was_refilled(file, live, findings.newcomers) {
+      findings.newcomers.push(Sighting { ..live, mark: Mark.new(look_before(live, 0)) })
+      findings.known[index] = :not_found
     }
+
+    if findings.known[index] is :not_found { follow_into_copy(file, index, edit findings) }
   }
 
   set_aside_copy_of_live_file(edit findings)
@@ -27,27 +31,52 @@ fn live_sighting(findings: Findings) -> Sighting? {
   copy try findings.newcomers.first_where(seen => seen.rank is :live)
 }
 
+// A live file that was last seen empty, or with only a banner, still looks the same after it has
+// been truncated and written to. But then there's a copy of what was seen, which goes on
+// differently.
+fn was_refilled(file: LogFile, live: Sighting, newcomers: [Sighting]) -> Bool {
+  // Without birth times, an older file that a listing missed looks like such a copy too.
+  if live.rank is not :live or (live.mark.born is none and live.mark.position == 0) { return false }
+  newcomers.any(newcomer => {
+    may_be_younger(newcomer, live)
+      and file.seen.mark.has_same_bytes(look_before(newcomer, live.mark.position))
+      and not is_copy(newcomer, live)
+  })
+}
+
 // Finds where the lines of a live file that has gone are now. Having the same bytes only counts if
 // the file was truncated, since files that were never copied can begin alike.
 fn follow_into_copy(file: LogFile, index: Size, edit findings: Findings) {
   mark = file.seen.mark
   was_truncated = live_sighting(findings) is some(live) and live.mark.has_same_inode(mark)
 
-  for place, newcomer in copy findings.newcomers {
+  var best: (Size, Sighting)? = none
+  for place, newcomer in findings.newcomers {
     if newcomer.rank is :live { continue }
-    if finder.would_jump_ahead(newcomer.rank, findings.known[index + 1..]) { return }
+    if finder.would_jump_ahead(newcomer.rank, findings.known[index + 1..]) { break }
 
     // The follower may have read lines that were written after the copy was made.
     position = min(mark.position, newcomer.status.size)
-    excerpt = look_again(newcomer, Mark.start_of_excerpt_before(position), position)
-    is_known_copy = file.seen.copy_mark is some(copy_mark) and copy_mark.recognizes(excerpt)
-    if is_known_copy
-        or (was_truncated and file.seen.status.size > 0 and mark.has_same_bytes(excerpt)) {
-      findings.known[index] = :copied(Sighting { ..newcomer, mark: Mark.after(excerpt, position) })
-      _ = findings.newcomers.remove(place)
-      return
+    excerpt = look_before(newcomer, position)
+    seen = Sighting { ..newcomer, mark: Mark.after(excerpt, position) }
+    if was_truncated and mark.has_same_bytes(excerpt) {
+      best = (place, seen)
+      break
     }
+
+    // An earlier copy with only a banner may have been noted in its place, so this is second best.
+    if file.seen.copy_mark is some(noted) and noted.recognizes(excerpt) { best = (place, seen) }
   }
+
+  (place, seen) = best else return
+
+  // This listing may have missed a fuller copy, so the newcomers wait for the next.
+  if seen.status.size < file.seen.status.size and file.misses == 0 {
+    return findings.newcomers.clear()
+  }
+
+  findings.known[index] = :copied(seen)
+  _ = findings.newcomers.remove(place)
 }
 
 // Until the live file is truncated, its copy is only noted on it.
@@ -67,17 +96,19 @@ fn set_aside_copy_of_live_file(edit findings: Findings) {
 
 // A copy is younger than the live file, and begins and ends with bytes that the live file has too.
 fn is_copy(rotated: Sighting, live: Sighting) -> Bool {
-  if rotated.mark.born is some(born) and live.mark.born is some(live_born) and born <= live_born {
-    return false
-  }
-
+  if not may_be_younger(rotated, live) { return false }
   end = rotated.status.size
-  start = Mark.start_of_excerpt_before(end)
-  Mark.after(look_again(rotated, start, end), end).has_same_bytes(look_again(live, start, end))
+  Mark.after(look_before(rotated, end), end).has_same_bytes(look_before(live, end))
 }
 
-fn look_again(seen: Sighting, start: Size, end: Size) -> Excerpt {
-  excerpt = Folder.excerpt(seen.name, start, end) else fail Disturbed {}
+fn may_be_younger(rotated: Sighting, live: Sighting) -> Bool {
+  not (rotated.mark.born is some(born) and live.mark.born is some(live_born) and born <= live_born)
+}
+
+// Looks again at the bytes that a mark at this position would check.
+fn look_before(seen: Sighting, position: Size) -> Excerpt {
+  start = Mark.start_of_excerpt_before(position)
+  excerpt = Folder.excerpt(seen.name, start, position) else fail Disturbed {}
   is_intact = seen.mark.has_same_inode(Mark.new(excerpt)) and seen.mark.has_same_opening(excerpt)
   if not is_intact or excerpt.status.size < seen.status.size { fail Disturbed {} }
   excerpt

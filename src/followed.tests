@@ -372,3 +372,42 @@ test "without birth times, a deleted file isn't followed into a later one as if 
   Folder.write("a.log", "three\n")
   expect Folder.inodes["a.log"] == 1 and log.catch_up() == "one at two three"
 }
+
+test "a log that's copied and truncated goes on in the copy, even if it begins the same again" {
+  Folder.has_birth_times = each(true, false)
+  var log = log_a()
+  Folder.write("a.log", "boot\n")
+  expect log.catch_up() == "boot"
+
+  Folder.write("a.log", "one\n")
+  for step in [:copy_file("a.log", "a.log.1"), Step.truncate("a.log")] { Folder.apply(step) }
+  Folder.write("a.log", "boot\ntwo\n")
+  expect log.catch_up() == "one boot two" and log.tally == Tally { read_bytes: 18, gaps: 1 }
+}
+
+test "a log that was last seen empty has a gap when it's copied and truncated" {
+  var log = log_a()
+  Folder.write("a.log", "")
+  log.survey_twice()
+
+  for line in ["never seen\n", "two\n"] {
+    Folder.write("a.log", line)
+    for step in [:remove("a.log.1"), :copy_file("a.log", "a.log.1"), Step.truncate("a.log")] {
+      Folder.apply(step)
+    }
+  }
+
+  expect log.catch_up() == "two" and log.tally == Tally { read_bytes: 4, gaps: 1 }
+}
+
+test "an old copy with only a banner isn't taken for the copy of a later file" {
+  var log = log_a()
+  Folder.write("a.log", "boot\none\n")
+  Folder.write("a.log-1", "boot\n")
+  expect log.catch_up() == "boot one"
+
+  Folder.write("a.log", "two\n")
+  for step in [:copy_file("a.log", "a.log-2"), Step.truncate("a.log")] { Folder.apply(step) }
+  if each(true, false) { log.survey(["a.log-1", "a.log"]) }  // This listing misses the new copy.
+  expect log.catch_up() == "two" and log.tally.lost_bytes == 0
+}

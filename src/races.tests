@@ -3,10 +3,10 @@ import bytes
 import random
 import system { FakeLog }
 import ./fake_folder { FakeFolder, Step, Truth, rotation }
-import ./folder { Folder }
-import ./followed { FollowedLog }
+import ./folder { Folder, opening_size }
+import ./followed { FollowedLog, Tally }
 import ./follower { Follower, Settings }
-import ./witness { Witness }
+import ./witness { Line, Witness }
 
 with Folder = FakeFolder {}, Log = FakeLog.new()
 
@@ -18,18 +18,51 @@ type Calm = Int where 0 <= it <= 4
 
 const rotations = 8
 
-// A scooter's lines are numbered from 0.
-data Scooter { label: Text, style: Style, kept: Size, lines: Int = 0, rotated: Int = 0 }
+// What each file begins with.
+table Banner      | size: Size       | turn_size: Size {
+  absent          | 0                | 16
+  with_first_line | 5                | 16
+  alone           | 5                | 16
+  long            | opening_size + 9 | 400
+}
 
-fn Scooter.write(edit self, name: Str) -> List<Step> {
+// A scooter's lines are numbered from 0.
+data Scooter {
+  label: Text,
+  race: Race,
+  kept: Size,
+  lines: Int = 0,
+  rotated: Int = 0,
+  is_file_new: Bool = true,
+}
+
+fn Scooter.live_name(self) -> Text { "{@label}.log" }
+
+fn Scooter.banner(self) -> Text { "{"#".repeat(@race.banner.size)}\n" }
+
+fn Scooter.begin_file(edit self) -> List<Step> {
+  @is_file_new = true
+  if @race.banner is :alone | :long { [:append(@live_name(), @banner())] } else { [] }
+}
+
+// A line is written in parts, and a long one takes up to four turns.
+fn Scooter.write(edit self, edit rng: random.Rng) -> List<Step> {
+  var parts: List<Text> = [@label, " {@lines}\n"]
+  if @race.has_long_lines and rng.chance(0.3) {
+    padding = ".".repeat(rng.below(3 * @race.banner.turn_size / 2))
+    parts = [@label, " {@lines}{padding}", "{padding}\n"]
+  }
+
+  if @is_file_new and @race.banner is :with_first_line { parts = [@banner() + parts.join("")] }
+  @is_file_new = false
   @lines += 1
-  [:append(name, "{@label}"), :append(name, " {@lines - 1}\n")]
+  parts.map(part => Step.append(@live_name(), part))
 }
 
 fn Scooter.rotate(edit self) -> List<Step> {
   @rotated += 1
-  live = "{@label}.log"
-  match @style {
+  live = @live_name()
+  match @race.style {
     :numbered => rotation(@label, @kept)
     :copied_to_stamp => {
       stamped = "{live}-{@rotated}"
@@ -58,12 +91,17 @@ fn plan(edit scooters: List<Scooter>, edit rng: random.Rng) {
   while scooters.any(scooter => scooter.rotated < rotations) {
     edit scooter = scooters[rng.below(scooters.size)]
     if scooter.rotated == rotations { continue }
-    steps = if rng.chance(0.25) { scooter.rotate() } else { scooter.write("{scooter.label}.log") }
+    steps = if rng.chance(0.25) {
+      scooter.rotate() + scooter.begin_file()
+    } else {
+      scooter.write(edit rng)
+    }
+
     for step in steps { Folder.pending.push_back(step) }
   }
 
   for edit scooter in scooters {
-    for step in scooter.write("{scooter.label}.log") { Folder.pending.push_back(step) }
+    for step in scooter.write(edit rng) { Folder.pending.push_back(step) }
   }
 }
 
@@ -75,13 +113,34 @@ data Race {
   calm: Calm,
   max_held: MaxHeld,
   style: Style,
+  banner: Banner,
+  has_long_lines: Bool,
   has_birth_times: Bool,
   is_restarted: Bool,
 }
 
+type FairRace = Race where it.can_be_followed()
+
 fn Race.step_chance(self) -> F64 { F64(@pace) / 10 }
 
 fn Race.is_renamed(self) -> Bool { @style is :numbered | :stamped }
+
+fn Race.goes_by_bytes(self) -> Bool { not (@has_birth_times and @is_renamed()) }
+
+// Where files are only known by their bytes, nothing tells apart two that have all the checked
+// bytes in common. So the banners that would fill those are left out there. NOTES.md has this
+// limit.
+fn Race.can_be_followed(self) -> Bool {
+  match @banner {
+    :absent | :with_first_line => true
+    :alone => @has_birth_times
+    :long => not @goes_by_bytes()
+  }
+}
+
+// A copy of just a banner looks like a copy that's being made of the next file. So it may be
+// skipped or moved, and the file after it may be found too late to be printed.
+fn Race.is_exact(self) -> Bool { @banner is not :alone or @is_renamed() }
 
 data Run { race: Race, follower: Follower, witnesses: List<Witness>, stream: List<u8> = [] }
 
@@ -149,17 +208,25 @@ fn Run.follow(edit self, edit rng: random.Rng) {
   @catch_up()
 }
 
-fn lines_of(label: Str, stream: Str) -> List<Str> {
-  from stream
+// Returns a log's lines in the stream, with the pieces of each joined.
+fn lines_of(label: Str, stream: Str) -> List<Line> {
+  var lines = List<Line>(), pieces = ""
+  for row in stream.lines() {
+    if row.strip_prefix("{label}+\t") is some(piece) { pieces.add(piece) }
+    if row.strip_prefix("{label}\t") is some(last) {
+      lines.push(Line { text: replace(edit pieces, "") + last, may_be_cut: last.is_empty() })
+    }
+  }
 
-  stream.lines().filter_map(line => line.strip_prefix("{label}\t"))
+  expect pieces == ""
+  lines
 }
 
-// Returns the numbers of a scooter's lines in the stream. The start of a line whose end was lost
-// can't be there, and nor can a line under another scooter's label.
-fn numbers_of(scooter: Scooter, stream: Str) -> List<Int> {
-  lines_of(scooter.label, stream).map(line => {
-    line.trim_prefix("{scooter.label} ").to_int() else panic("a broken line: {line}")
+// The start of a short line whose end was lost can't be there, and nor can another scooter's line.
+fn numbers_of(scooter: Scooter, lines: [Line]) -> List<Int> {
+  lines.filter(line => not line.text.starts_with("#")).map(line => {
+    number = line.text.trim_prefix("{scooter.label} ").trim_chars(".")
+    number.to_int() else panic("a broken line: {line.text}")
   })
 }
 
@@ -167,19 +234,30 @@ fn log_of(follower: Follower, label: Str) -> read FollowedLog {
   follower.logs.first_where(log => log.label == label) else panic("it's followed")
 }
 
-fn play(race: Race, kept: Size, check: fn(Scooter, [Int], FollowedLog)) {
+data Outcome {
+  numbers: List<Int>,
+  is_all_printed: Bool,
+  maybe_cut: Int,
+  late_bytes: Int,
+  tally: Tally,
+}
+
+fn play(race: Race, kept: Size, check: fn(Scooter, Outcome)) {
   Folder.has_birth_times = race.has_birth_times
   var rng = random.new(race.seed)
-  var scooters = ["a", "b", "c"].map(label => Scooter { label, style: race.style, kept })
+  var scooters = ["a", "b", "c"].map(label => Scooter { label, race, kept })
   for edit scooter in scooters {
-    for step in scooter.write("{scooter.label}.log") { Folder.apply(step) }
+    for step in scooter.begin_file() + scooter.write(edit rng) { Folder.apply(step) }
   }
 
-  goes_by_bytes = not (race.has_birth_times and race.is_renamed())
   var run = Run {
     race,
-    follower: Follower.new(Settings { max_held: race.max_held, turn_size: 16 }),
-    witnesses: scooters.map(scooter => Witness { label: scooter.label, goes_by_bytes }),
+    follower: Follower.new(Settings { max_held: race.max_held, turn_size: race.banner.turn_size }),
+    witnesses: scooters.map(scooter => Witness {
+      label: scooter.label,
+      goes_by_bytes: race.goes_by_bytes(),
+      is_exact: race.is_exact(),
+    }),
   }
 
   run.survey(is_calm: true)
@@ -187,37 +265,50 @@ fn play(race: Race, kept: Size, check: fn(Scooter, [Int], FollowedLog)) {
   Folder.rng = random.stream(race.seed, 1)
   run.follow(edit rng)
   stream = run.stream.utf8_lossy()
-  for witness in run.witnesses {
-    witness.check_lines(truth_of(run.follower, witness.label), lines_of(witness.label, stream))
-  }
-
-  for scooter in scooters {
-    check(scooter, numbers_of(scooter, stream), log_of(run.follower, scooter.label))
+  for index, scooter in scooters {
+    truth = truth_of(run.follower, scooter.label)
+    lines = lines_of(scooter.label, stream)
+    run.witnesses[index].check_lines(truth, lines)
+    check(scooter, Outcome {
+      numbers: numbers_of(scooter, lines),
+      is_all_printed: lines.map(line => "{line.text}\n").join("")
+        == truth.written.values().join(""),
+      maybe_cut: lines.count(line => line.may_be_cut),
+      late_bytes: log_of(run.follower, scooter.label).trail.unread(:late),
+      tally: log_of(run.follower, scooter.label).tally,
+    })
   }
 }
 
-test "if no file is deleted, every line comes out once and in order" (race: Race) {
-  play(race, kept: rotations, (scooter, numbers, log) => {
-    expect numbers == List.filled_by(scooter.lines, i => i)
-    expect log.tally.lost_bytes == 0
+test "if no file is deleted, every line comes out once and in order" (race: FairRace) {
+  play(race, kept: rotations, (scooter, outcome) => {
+    Outcome { numbers, is_all_printed, tally, .. } = outcome
+    if race.is_exact() or outcome.late_bytes == 0 {
+      expect numbers == List.filled_by(scooter.lines, i => i)
+    }
+
+    if race.is_exact() { expect is_all_printed and tally.lost_bytes == 0 }
 
     // Without birth times, a file that was seen empty and then renamed could be another.
-    if race.is_renamed() and race.has_birth_times { expect log.tally.gaps == 0 }
+    if race.is_renamed() and race.has_birth_times { expect tally.gaps == 0 }
   })
 }
 
 test "if files are deleted, the lines stay in order and no loss is silent" (
-  race: Race,
+  race: FairRace,
   kept: Kept,
 ) {
-  play(race, kept, (scooter, numbers, log) => {
+  play(race, kept, (scooter, outcome) => {
+    Outcome { numbers, is_all_printed, tally, .. } = outcome
     expect numbers == Set.of(numbers).keys().sorted()
     expect numbers.last() == scooter.lines - 1
 
     // Without birth times, a new live file with the inode of one that was seen empty, or with the
     // same first bytes, looks just like that file. So no follower could know of its loss.
-    is_loss_shown = log.tally.lost_bytes > 0 or log.tally.gaps > 0
+    is_loss_shown = tally.lost_bytes > 0 or tally.gaps > 0
     if race.has_birth_times { expect numbers.size == scooter.lines or is_loss_shown }
-    if numbers.size == scooter.lines { expect log.tally.lost_bytes == 0 }
+
+    // A long line that has lost only its newline looks whole.
+    if is_all_printed { expect tally.lost_bytes <= outcome.maybe_cut }
   })
 }

@@ -15,6 +15,7 @@ pub data Witness {
   // that was last seen anonymous looks just like the next, so no follower could account for it
   // exactly.
   goes_by_bytes: Bool,
+  is_exact: Bool,  // if not, only the order of the numbered lines is checked
   mistakable: Set<Origin> = Set(),
   surely_seen: Map<Origin, Int> = Map(),  // each file's size at its last calm survey
   maybe_seen: Map<Origin, Int> = Map(),   // its size after the last survey that it lived to see
@@ -26,6 +27,7 @@ pub data Witness {
 }
 
 pub fn Witness.check_survey(edit self, before: Truth, after: Truth, log: FollowedLog) {
+  if not @is_exact { return }
   @note_files(before, after)
   @pinned.add_all(before.held.difference(before.named))
 
@@ -80,14 +82,37 @@ pub fn Witness.note_caught_up(edit self, truth: Truth) {
 // The follower is about to end, and what it holds goes with it.
 pub fn Witness.note_stop(edit self, truth: Truth) { @pinned = @pinned.difference(truth.held) }
 
+// A long line whose rest was lost ends with an empty piece.
+pub data Line { text: Text, may_be_cut: Bool }
+
+fn Line.is_from(self, written: Str) -> Bool {
+  @text == written or (@may_be_cut and written.starts_with(@text))
+}
+
 // `printed` are the log's lines in the stream.
-pub fn Witness.check_lines(self, truth: Truth, printed: [Str]) {
-  for line in @owed { expect printed.has(line) }
+pub fn Witness.check_lines(self, truth: Truth, printed: [Line]) {
+  // The stream is what was written, with nothing added, repeated or moved.
+  var unmatched = printed.filter(line => @is_exact or not is_anonymous(line.text)).reversed()
+  for _, text in truth.written {
+    for line in finished_lines(text) {
+      if unmatched.last() is some(next) and next.is_from(line) { _ = unmatched.pop() }
+    }
+  }
+
+  expect unmatched.reversed().first_items(2) == []
+  if not @is_exact { return }
+
+  texts = printed.map(line => copy line.text)
+  for line in @owed { expect texts.has(line) }
 
   // Each file is read from its start, and only its end can be lost.
   for origin, text in truth.written {
-    is_printed = finished_lines(text).map(line => printed.has(line))
-    expect is_printed.reversed().is_sorted()
-    if @pinned.has(origin) { expect not is_printed.has(false) }
+    lines = finished_lines(text)
+    count = lines
+        .find_last_where(line => not is_anonymous(line) and texts.has(line))
+        .map(at => at + 1)
+      else 0
+    expect texts.join("\n").contains(lines[..count].join("\n"))
+    if @pinned.has(origin) { expect lines.all(line => texts.has(line)) }
   }
 }
