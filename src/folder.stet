@@ -23,6 +23,13 @@ pub data Excerpt {
   bytes: List<u8>,    // as much of the range that was asked for as it has
 }
 
+// Whether this is a true look, from `start`, at a file that holds `contents`.
+pub spec fn Excerpt.shows(self, contents: [u8], start: Int) -> Bool {
+  @status.size == contents.size
+    and @opening == contents[..min(contents.size, opening_size)]
+    and appears_at(contents, @bytes, start)
+}
+
 // A file that's kept open. It can still be read after it's deleted, and keeps its inode till then.
 pub type Handle = distinct Int
 

@@ -1,7 +1,7 @@
 // A reading position, together with what tells its file from any other.
 import bytes { Bytes }
 import xxh
-import ./folder { Excerpt, Identity }
+import ./folder { Excerpt, Identity, opening_size }
 
 // How many of the bytes just before the position help to recognize the file. They tell apart files
 // that begin with the same banner.
@@ -22,14 +22,35 @@ pub type Mark {
   opening: Digest,
   recent: Digest,
 }
-  claim @recent.size <= @position
+  claim @recent.size == min(@position, recent_size)
 
 pub Mark is Bytes
 pub Digest is Bytes
 
+// Whether the bytes that this mark checks are in their places in `contents`.
+pub spec fn Mark.fits(self, contents: List<u8>) -> Bool {
+  @opening.size <= contents.size
+    and @opening.size <= opening_size
+    and @position <= contents.size
+    and xxh.xxh64(contents[..@opening.size]) == @opening.hash
+    and xxh.xxh64(contents[@position - @recent.size..@position]) == @recent.hash
+}
+
+// Together with the claims below, this says that a file that's only added to is never lost track
+// of.
+pub proof fn still_fits_after_appending(mark: Mark, contents: List<u8>, longer: List<u8>) {
+  require mark.fits(contents), contents.is_prefix_of(longer)
+  claim mark.fits(longer)
+}
+
 // Returns a mark at the start of the file.
 pub fn Mark.new(excerpt: Excerpt) -> Mark {
   claim result.position == 0
+  claim result.identity == excerpt.status.identity and result.born == excerpt.born
+  claim result.opening.size == excerpt.opening.size
+  claim every contents: List<u8> {
+    if excerpt.shows(contents, 0) { result.fits(contents) }
+  }
 
   Mark {
     identity: excerpt.status.identity,
@@ -43,6 +64,11 @@ pub fn Mark.new(excerpt: Excerpt) -> Mark {
 // Returns a mark at `position`. The excerpt runs from `start_of_excerpt_before(position)` to it.
 pub fn Mark.after(excerpt: Excerpt, position: Size) -> Mark {
   require excerpt.bytes.size == min(position, recent_size)
+  claim result.position == position and result.opening.size == excerpt.opening.size
+  claim result.identity == excerpt.status.identity and result.born == excerpt.born
+  claim every contents: List<u8> {
+    if excerpt.shows(contents, result.excerpt_start()) { result.fits(contents) }
+  }
 
   Mark { ..Mark.new(excerpt), position, recent: Digest.of(excerpt.bytes) }
 }
@@ -68,6 +94,17 @@ pub fn Mark.recognizes(self, excerpt: Excerpt) -> Bool {
     excerpt.bytes.size >= @recent.size and xxh.xxh64(excerpt.bytes[..@recent.size]) == @recent.hash
   }
 
+  // The mark's own file is always recognized.
+  claim every contents: List<u8> {
+    if excerpt.status.identity == @identity
+        and excerpt.born == @born
+        and @fits(contents)
+        and excerpt.shows(contents, @excerpt_start())
+        and excerpt.bytes.size >= @recent.size {
+      result
+    }
+  }
+
   excerpt.status.identity == @identity and excerpt.born == @born and @has_same_bytes(excerpt)
 }
 
@@ -82,11 +119,21 @@ pub fn Mark.has_same_bytes(self, excerpt: Excerpt) -> Bool {
 }
 
 // Learns more of the opening of a file that has grown.
-pub fn Mark.refresh(edit self, excerpt: Excerpt) { @opening = Digest.of(excerpt.opening) }
+pub fn Mark.refresh(edit self, excerpt: Excerpt) {
+  claim self == Mark { ..old self, opening: @opening } and @opening.size == excerpt.opening.size
+  claim every contents: List<u8> {
+    if (old self).fits(contents) and excerpt.shows(contents, @excerpt_start()) { @fits(contents) }
+  }
+
+  @opening = Digest.of(excerpt.opening)
+}
 
 // Returns the part of a recognized excerpt that comes after the position.
 pub fn Mark.unread_in(self, excerpt: Excerpt) -> [u8] {
   from excerpt
+  claim every contents: List<u8> {
+    if excerpt.shows(contents, @excerpt_start()) { appears_at(contents, result, @position) }
+  }
 
   excerpt.bytes[@recent.size..]
 }
@@ -94,6 +141,12 @@ pub fn Mark.unread_in(self, excerpt: Excerpt) -> [u8] {
 // Moves past the first `count` of those bytes.
 pub fn Mark.advance(edit self, excerpt: Excerpt, count: Size) {
   claim @position == old @position + count
+  claim @has_same_inode(old self) and @opening == old @opening
+  claim every contents: List<u8> {
+    if (old self).fits(contents) and excerpt.shows(contents, (old self).excerpt_start()) {
+      @fits(contents)
+    }
+  }
 
   passed = excerpt.bytes[..@recent.size + count]
   @position += count

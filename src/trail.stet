@@ -70,7 +70,17 @@ fn LogFile.may_be_mistaken(self) -> Bool { @seen.mark.born is none and @handle i
 
 // A file that's shorter than it was has been rewritten.
 pub fn LogFile.recognizes(self, excerpt: Excerpt, rank: Rank) -> Bool {
-  claim if result { @seen.mark.recognizes(excerpt) }
+  claim if result {
+    @seen.mark.recognizes(excerpt) and excerpt.status.size >= @seen.status.size
+  }
+
+  // With a birth time or a handle, that's all that it takes. Without, it's enough if the file has
+  // stayed live, or has some bytes and isn't live.
+  claim if @seen.mark.recognizes(excerpt) and excerpt.status.size >= @seen.status.size {
+    if @seen.mark.born is not none or @handle is not none { result }
+      and if rank is :live and @seen.rank is :live and @misses == 0 { result }
+      and if rank is not :live and @seen.status.size > 0 { result }
+  }
 
   if @may_be_mistaken() and not @could_have_become(excerpt.status, rank) { return false }
   excerpt.status.size >= @seen.status.size and @seen.mark.recognizes(excerpt)
