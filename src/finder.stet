@@ -149,6 +149,37 @@ fn look_inside(entry: Entry, start: Size, end: Size) -> Excerpt {
 pub fn read_on(label: Str, file: LogFile, end: Size) -> Excerpt? {
   claim if succeeds and result is some(excerpt) { file.seen.mark.recognizes(excerpt) }
 
+  // It's what the folder gave for the range from the mark to `end`.
+  claim before Folder.excerpt(_, from_byte, to_byte) {
+    from_byte == file.seen.mark.excerpt_start() and to_byte == end
+  }
+
+  claim before Folder.held_excerpt(handle, from_byte, to_byte) {
+    handle == file.handle and from_byte == file.seen.mark.excerpt_start() and to_byte == end
+  }
+
+  claim if succeeds and result is some(excerpt) {
+    excerpt.status.size >= file.seen.status.size
+      and excerpt.covers(file.seen.mark.excerpt_start(), end)
+      and (last Folder.excerpt returned named and named == excerpt
+        or last Folder.held_excerpt returned held and held == excerpt)
+  }
+
+  // A file that's held, or that's still where it was seen, is found.
+  claim if succeeds and result is none and file.handle is not none {
+    Folder.held_excerpt called
+      and every Folder.held_excerpt returned look {
+        not (look is some(excerpt) and file.recognizes(excerpt, file.seen.rank))
+      }
+  }
+
+  claim if succeeds and result is none and file.handle is none {
+    any Folder.excerpt(name, _, _) returned look {
+      name == file.seen.name
+        and not (look is some(excerpt) and file.recognizes(excerpt, file.seen.rank))
+    }
+  }
+
   if file.handle is some(handle) { return read_held(file, handle, end) }
   if read_as(file, file.seen.name, file.seen.rank, end) is some(excerpt) { return excerpt }
   entries = look_up(label, [file.seen.name])

@@ -30,6 +30,11 @@ pub spec fn Excerpt.shows(self, contents: [u8], start: Int) -> Bool {
     and appears_at(contents, @bytes, start)
 }
 
+// Whether it has all of this range that the file had.
+pub spec fn Excerpt.covers(self, start: Int, end: Int) -> Bool {
+  @bytes.size == max(min(end, @status.size) - start, 0)
+}
+
 // A file that's kept open. It can still be read after it's deleted, and keeps its inode till then.
 pub type Handle = distinct Int
 
@@ -41,10 +46,13 @@ pub port Folder {
 
   // The file is only open during the call. It's also none if the file shrinks meanwhile.
   excerpt(name: Str, start: Size, end: Size) -> Excerpt? fails io.Error
+    claim if succeeds and result is some(excerpt) { excerpt.covers(start, end) }
 
   // It's also none if no handle is spare.
   hold(name: Str) -> Handle? fails io.Error
+
   held_excerpt(handle: Handle, start: Size, end: Size) -> Excerpt? fails io.Error
+    claim if succeeds and result is some(excerpt) { excerpt.covers(start, end) }
 
   // Closes all the other handles, so that one that has been forgotten can't leak.
   keep_only(handles: Set<Handle>)

@@ -5,7 +5,7 @@ import ./copies
 import ./finder
 import ./habits { Habits }
 import ./lines
-import ./trail { News, Trail }
+import ./trail { LogFile, News, Sighting, Trail }
 
 // A log that's rotated during this many searches in a row is left for the next listing.
 const max_searches = 3
@@ -114,9 +114,104 @@ pub fn FollowedLog.is_in_doubt(self) -> Bool { @trail.files.any(file => file.is_
 
 pub fn FollowedLog.wants_turn(self) -> Bool { @trail.next_to_read() is not none }
 
+// Whether `after` is `before`, but read further by that many bytes.
+spec fn is_read_further(before: LogFile, after: LogFile, count: Int) -> Bool {
+  after == LogFile {
+    ..before,
+    seen: Sighting { ..before.seen, mark: after.seen.mark },
+    stalled_at: after.stalled_at,
+  }
+    and after.seen.mark.has_same_inode(before.seen.mark)
+    and after.seen.mark.position == before.seen.mark.position + count
+    and after.seen.mark.position <= before.seen.status.size
+}
+
+// Whether the turn found this file, and it held `contents`.
+spec fn has_found(file: LogFile, contents: [u8]) -> Bool {
+  last finder.read_on returned found
+    and found is some(excerpt)
+    and excerpt.shows(contents, file.seen.mark.excerpt_start())
+}
+
+// The rows for a file's bytes from its position to `end`. If a long line's rest was lost with the
+// file before, they begin by ending it.
+spec fn FollowedLog.rows_for(self, label: [u8], file: LogFile, contents: [u8], end: Int) -> [u8] {
+  start = file.seen.mark.position
+  if not (start < end <= contents.size) { return [] }
+  rows =
+    lines.labeled(label, contents[start..end], file.is_complete and end == file.seen.status.size)
+  if @is_mid_line and start == 0 { label + "\t\n" + rows } else { rows }
+}
+
 // Adds the log's next lines to the stream, reading at most `turn_size` bytes. Returns whether it
 // wants another turn before the next survey.
 pub fn FollowedLog.take_turn(edit self, edit stream: List<u8>, turn_size: Size) -> Bool {
+  spec next = (old @trail).next_to_read()
+  spec files = old @trail.files
+
+  // Only the next file is read, and by no more than a turn.
+  claim finder.read_on.calls.size == if next is none { 0 } else { 1 }
+  claim before finder.read_on(_, file, end) {
+    next is some(index) and file == files[index] and end <= file.seen.mark.position + turn_size
+  }
+
+  claim 0 <= @tally.read_bytes - old @tally.read_bytes <= turn_size
+  claim @trail.files.size == files.size and every index in 0..files.size {
+    if next == index {
+      is_read_further(files[index], @trail.files[index], @tally.read_bytes - old @tally.read_bytes)
+    } else {
+      @trail.files[index] == files[index]
+    }
+  }
+
+  // It prints exactly the bytes that the position moves past.
+  claim if not (last finder.read_on returned found and found is not none) {
+    stream == old stream and @trail == old @trail and not result
+  }
+
+  claim every contents: List<u8> {
+    if next is some(index) and has_found(files[index], contents) {
+      stream
+        == old stream + (old self).rows_for(
+          lines.escape_label(@label),
+          files[index],
+          contents,
+          @trail.files[index].seen.mark.position,
+        )
+    }
+  }
+
+  // It stops at the end of a line or of a complete file, unless one line fills the whole turn.
+  claim every contents: List<u8> {
+    if next is some(index) and has_found(files[index], contents) {
+      start = files[index].seen.mark.position
+      end = @trail.files[index].seen.mark.position
+      if end == start {
+        @is_mid_line == old @is_mid_line
+      } else if contents[end - 1] == '\n'
+          or (files[index].is_complete and end == files[index].seen.status.size) {
+        not @is_mid_line
+      } else {
+        @is_mid_line and end == start + turn_size and not contents[start..end].has('\n')
+      }
+    }
+  }
+
+  // It makes progress, unless half a line is all that's left. Only then does the file wait to grow.
+  claim every contents: List<u8> {
+    if next is some(index) and has_found(files[index], contents) and turn_size > 0 {
+      file = @trail.files[index]
+      if file.stalled_at == file.seen.status.size and not file.is_complete {
+        not contents[file.seen.mark.position..file.seen.status.size].has('\n')
+      } else {
+        file.seen.mark.position > files[index].seen.mark.position
+          and file.stalled_at == files[index].stalled_at
+      }
+    }
+  }
+
+  claim if last finder.read_on returned found and found is not none { result == @wants_turn() }
+
   index = @trail.next_to_read() else return false
   file = @trail.files[index]
 

@@ -18,16 +18,36 @@ pub fn printable_size(chunk: [u8], ending: Ending) -> Size {
   // Half a line is never printed while the writer may be about to finish it.
   claim if ending is :for_now and result > 0 { chunk[result - 1] == '\n' }
 
+  // A line is only cut into pieces if it fills a turn.
+  claim if ending is :full_turn and chunk.has('\n') { chunk[result - 1] == '\n' }
+
   if ending is :final { return chunk.size }
   if chunk.find_last('\n') is some(at) { return at + 1 }
   if ending is :full_turn { chunk.size } else { 0 }
 }
 
+// The rows of the stream that stand for `bytes`. They're final if their file has no more to come.
+pub spec fn labeled(label: [u8], bytes: [u8], is_final: Bool) -> [u8] {
+  decreases bytes.size
+
+  if bytes.size == 0 { return [] }
+  if bytes.find('\n') is some(at) {
+    return label + "\t" + bytes[..at + 1] + labeled(label, bytes[at + 1..], is_final)
+  }
+
+  if is_final { label + "\t" + bytes + "\n" } else { label + "+\t" + bytes + "\n" }
+}
+
 // Adds each line of `bytes` to the stream, after its label and a tab. A piece of a line that's
 // longer than a turn has a + after its label.
 pub fn add_labeled(edit stream: List<u8>, label: Str, bytes: [u8], ending: Ending) {
+  claim stream == old stream + labeled(label, bytes, ending is :final)
+
   var rest = bytes
   while not rest.is_empty() {
+    invariant stream + labeled(label, rest, ending is :final)
+      == old stream + labeled(label, bytes, ending is :final)
+
     (line, after) = rest.cut('\n')
     stream.extend(label)
     if after is none and ending is not :final { stream.push('+') }
