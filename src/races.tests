@@ -128,12 +128,12 @@ fn Race.is_renamed(self) -> Bool { @style is :numbered | :stamped }
 fn Race.goes_by_bytes(self) -> Bool { not (@has_birth_times and @is_renamed()) }
 
 // Where files are only known by their bytes, nothing tells apart two that have all the checked
-// bytes in common. So the banners that would fill those are left out there. NOTES.md has this
-// limit.
+// bytes in common, as NOTES.md says. So the banners that fill those are left out there. A short one
+// is still tried if a copy gives the change away, which takes surveys that can't miss the copy.
 fn Race.can_be_followed(self) -> Bool {
   match @banner {
     :absent | :with_first_line => true
-    :alone => @has_birth_times
+    :alone => @has_birth_times and (@is_renamed() or @calm == 4)
     :long => not @goes_by_bytes()
   }
 }
@@ -187,7 +187,7 @@ fn Run.catch_up(edit self) {
 fn Run.restart(edit self, is_killed: Bool) {
   for edit witness in @witnesses { witness.note_stop(truth_of(@follower, witness.label)) }
   settings = @follower.settings
-  if not is_killed { @survey(is_calm: false, is_last: true) }
+  if not is_killed { @survey(is_calm: @race.calm == 4, is_last: true) }
 
   logs = bytes.try_decode<List<FollowedLog>>(bytes.encode(@follower.logs)) else panic("it reads")
   Folder.keep_only(Set())
