@@ -1,5 +1,6 @@
 // All the logs in the folder: surveys them, and shares out the turns.
 import io
+import ./finder
 import ./folder { Folder, Identity }
 import ./followed { FollowedLog }
 import ./holds
@@ -32,6 +33,13 @@ pub fn Follower.new(settings: Settings, take logs: List<FollowedLog> = []) -> Fo
 
 // Finds out what has been written, renamed and deleted.
 pub fn Follower.survey(edit self) {
+  // Every log that has something to read is then waiting for a turn.
+  claim if succeeds {
+    @rota.is_waiting.size == @logs.size and every index, log in @logs {
+      @rota.is_waiting[index] == (log.trail.next_to_read() is not none)
+    }
+  }
+
   for index, listed in @list_by_log() { @logs[index].survey(listed) }
 
   // The further listings that a new or a missing file needs come at once, so they delay nothing.
@@ -105,6 +113,34 @@ fn list_folder() -> List<Text> {
 
 // Gives turns until there's enough to be worth a write. Returns nothing if no log wants one.
 pub fn Follower.next_lines(edit self) -> List<u8> {
+  // No turn is longer than the settings say, and none is given once there's a turn's worth to
+  // write.
+  claim before FollowedLog.take_turn(_, stream, turn_size) {
+    turn_size == old @settings.turn_size and stream.size < turn_size
+  }
+
+  // Each turn goes to the log that the rota has just chosen.
+  claim before FollowedLog.take_turn(log, _, _) {
+    FollowedLog.take_turn.calls.size < Rota.next.calls.size
+      and last Rota.next returned chosen
+      and chosen is some(index)
+      and log.label == (old @logs)[index].label
+  }
+
+  // It only stops short of that if no log is waiting.
+  claim result.size >= @settings.turn_size or not @rota.is_waiting.has(true)
+
+  // A log only stops waiting if it has nothing more to read, or if a file couldn't be found or
+  // read.
+  claim @logs.size == old @logs.size and @rota.is_waiting.size == old @rota.is_waiting.size
+  claim if finder.read_on never failed and not finder.read_on returned none {
+    every index, log in @logs {
+      if (old @rota.is_waiting).get(index) == true and log.trail.next_to_read() is not none {
+        @rota.is_waiting[index]
+      }
+    }
+  }
+
   var stream = List<u8>()
   while stream.size < @settings.turn_size and @rota.next() is some(index) {
     if @logs[index].take_turn(edit stream, @settings.turn_size) { @rota.ask_again(index) }

@@ -1,7 +1,7 @@
 // Whose turn it is. The logs sit in a ring, and the turn goes around it.
 
 pub type Rota {
-  is_waiting: List<Bool> = [],
+  pub readonly is_waiting: List<Bool> = [],
   start: Size = 0,  // where the search for the next turn begins
 }
   claim @start <= @is_waiting.size
@@ -17,7 +17,11 @@ pub fn Rota.reset(edit self, take is_waiting: List<Bool>) {
   @is_waiting = is_waiting
 }
 
-pub fn Rota.ask_again(edit self, log: Size) { @is_waiting[log] = true }
+pub fn Rota.ask_again(edit self, log: Size) {
+  claim @start == old @start and @is_waiting == (old @is_waiting).with_item_at(log, true)
+
+  @is_waiting[log] = true
+}
 
 // How many logs the turn has to pass before it reaches this one. It's less than the number of logs.
 spec fn Rota.distance_to(self, log: Int) -> Int {

@@ -185,6 +185,20 @@ pub fn Trail.update(
 }
 
 fn Trail.admit(edit self, take sighting: Sighting, edit news: News) {
+  // The other files stay as they were. The new one goes after each listed file, up to the first
+  // that's newer. It's to be read unless a file after it has been begun.
+  claim any place in 0..@files.size {
+    @files.without(place) == old @files
+      and @files[place] == LogFile { seen: old sighting, role: @files[place].role }
+      and (@files[place].role is :generation)
+        == every later in @files[place + 1..] { later.seen.mark.position == 0 }
+      and every earlier in @files[..place] {
+        earlier.misses > 0 or not (old sighting).rank.is_older_than(earlier.seen.rank)
+      }
+      and (place == @files.size - 1
+        or (old sighting).rank.is_older_than(@files[place + 1].seen.rank))
+  }
+
   place = @files.find_where(
     file => file.misses == 0 and sighting.rank.is_older_than(file.seen.rank)
   ) else @files.size
@@ -267,20 +281,38 @@ fn LogFile.holds_up_newer_files(self) -> Bool {
   @role is :generation and (@unread() > 0 or (@is_missing() and not @is_complete))
 }
 
+// Whether it's late, or has been read as far as it's known to go.
+spec fn LogFile.is_done_with(self) -> Bool {
+  @role is not :generation
+    or (@seen.mark.position >= @seen.status.size
+      and (@is_complete or @misses == 0 or @handle is not none))
+}
+
 // Returns the index of the file to read from now, or none if the log has to wait.
 pub fn Trail.next_to_read(self) -> Size? {
   // Nothing is read while an older file has unread bytes, or may have and can't be found.
   claim if result is some(next) {
-    next < @files.size and every older in @files[..next] {
-      older.role is not :generation
-        or (older.seen.mark.position >= older.seen.status.size
-          and (older.is_complete or older.misses == 0 or older.handle is not none))
-    }
+    next < @files.size and every older in @files[..next] { older.is_done_with() }
   }
 
   // Nor is it read before two listings have looked for older ones, or if it came late.
   claim if result is some(next) {
     @files[next].listings >= 2 and @files[next].role is :generation
+  }
+
+  // The oldest file that's still owed something is picked, if it can be found, two listings have
+  // shown it, and it's complete or has grown since it last stalled.
+  claim every index, file in @files {
+    is_ready = file.role is :generation
+      and file.seen.mark.position < file.seen.status.size
+      and (file.misses == 0 or file.handle is not none)
+      and file.listings >= 2
+      and (file.is_complete or file.seen.status.size > file.stalled_at)
+    if is_ready and every older in @files[..index] { older.is_done_with() } { result == index }
+  }
+
+  claim if result is some(next) {
+    @files[next].seen.mark.position < @files[next].seen.status.size
   }
 
   next = try @files.find_where(file => file.holds_up_newer_files())
