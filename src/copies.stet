@@ -5,11 +5,34 @@ import ./folder { Excerpt, Folder }
 import ./mark { Mark }
 import ./trail { LogFile, Sighting }
 
+pub spec fn was_seen_refilled(file: LogFile) -> Bool {
+  any was_refilled(live_file, _, _) returned is_refilled { live_file == file and is_refilled }
+}
+
 // Takes the copies out of the newcomers, so that their lines aren't printed again.
 pub fn sort_out(known: [LogFile], edit findings: Findings) {
+  proved require findings.follow_on_from(known)
+  claim if succeeds { findings.follow_on_from(known) }
+
+  // A file that has been found stays found, unless it's a live one that was truncated.
+  claim if succeeds {
+    every index, finding in old findings.known {
+      if finding is :listed(_) | :only_held(_) {
+        findings.known[index] is :listed(_) | :only_held(_) or was_seen_refilled(known[index])
+      }
+    }
+  }
+
   if findings.newcomers.is_empty() { return }
 
   for index, file in known {
+    invariant findings.follow_on_from(known)
+    invariant every earlier, finding in old findings.known {
+      if finding is :listed(_) | :only_held(_) {
+        findings.known[earlier] is :listed(_) | :only_held(_) or was_seen_refilled(known[earlier])
+      }
+    }
+
     if file.seen.rank is not :live { continue }
     if findings.known[index] is :listed(live) and was_refilled(file, live, findings.newcomers) {
       findings.newcomers.push(Sighting { ..live, mark: Mark.new(look_before(live, 0)) })
@@ -47,6 +70,14 @@ fn was_refilled(file: LogFile, live: Sighting, newcomers: [Sighting]) -> Bool {
 // Finds where the lines of a live file that has gone are now. Having the same bytes only counts if
 // the file was truncated, since files that were never copied can begin alike.
 fn follow_into_copy(file: LogFile, index: Size, edit findings: Findings) {
+  claim if succeeds {
+    findings.known == old findings.known
+      or (findings.known == (old findings.known).with_item_at(index, findings.known[index])
+        and findings.known[index].follows_on_from(file))
+  }
+
+  claim every newcomer in findings.newcomers { (old findings.newcomers).has(newcomer) }
+
   mark = file.seen.mark
   was_truncated = live_sighting(findings) is some(live) and live.mark.has_same_inode(mark)
 
@@ -81,6 +112,19 @@ fn follow_into_copy(file: LogFile, index: Size, edit findings: Findings) {
 
 // Until the live file is truncated, its copy is only noted on it.
 fn set_aside_copy_of_live_file(edit findings: Findings) {
+  claim findings.known.size == old findings.known.size
+    and every index, before in old findings.known {
+      if before is :listed(seen) {
+        findings.known[index] is :listed(after)
+          and after.mark == seen.mark
+          and after.status == seen.status
+      } else {
+        findings.known[index] == before
+      }
+    }
+
+  claim every newcomer in findings.newcomers { (old findings.newcomers).has(newcomer) }
+
   live = live_sighting(findings) else return
   place = findings.newcomers.find_last_where(seen => seen.rank is not :live) else return
   if not is_copy(findings.newcomers[place], live) { return }

@@ -13,8 +13,34 @@ pub data Findings { known: List<Finding>, newcomers: List<Sighting> }
 
 data Entry { name: Text, rank: Rank, status: Status }
 
+// Whether each known file goes on from its own position, and each other one from its start.
+pub spec fn Findings.follow_on_from(self, known: [LogFile]) -> Bool {
+  @known.size == known.size
+    and (every index, finding in @known { finding.follows_on_from(known[index]) })
+    and every newcomer in @newcomers { newcomer.mark.position == 0 }
+}
+
+// Whether a look at this file showed that it had shrunk, or had other bytes.
+pub spec fn was_seen_rewritten(file: LogFile) -> Bool {
+  (any LogFile.recognizes(looked_at, _, _) returned is_same { looked_at == file and not is_same })
+    or any Folder.held_excerpt(handle, _, _) returned excerpt {
+      handle == file.handle and excerpt is none
+    }
+}
+
 // `listed` are the log's names in a listing of the folder, which may be out of date already.
 pub fn find_files(label: Str, listed: [Text], known: [LogFile]) -> Findings {
+  claim if succeeds { result.follow_on_from(known) }
+
+  // A held file is always found, with or without a name, unless it has been rewritten.
+  claim if succeeds {
+    every index, file in known {
+      if file.handle is not none {
+        result.known[index] is :listed(_) | :only_held(_) or was_seen_rewritten(file)
+      }
+    }
+  }
+
   entries = look_up(label, listed)
   var unclaimed = Map.of(entries, entry => (entry.status.identity, entry))
   var findings = List.filled(known.size, Finding.not_found)

@@ -39,6 +39,24 @@ pub FollowedLog is Bytes {
 
 // Brings the trail up to date. `listed` are this log's names in a new listing of the folder.
 pub fn FollowedLog.survey(edit self, listed: [Text]) {
+  // Each byte that was waiting still is, or has been counted as lost.
+  claim if trail.are_read_within_sizes(old @trail.files) {
+    trail.are_read_within_sizes(@trail.files)
+      and trail.unread_in(@trail.files) + @news.lost_bytes
+        >= trail.unread_in(old @trail.files) + old @news.lost_bytes
+  }
+
+  // A held file with unread bytes stays held, at the same position, unless it has been rewritten.
+  claim every file in old @trail.files {
+    if file.handle is not none and file.seen.mark.position < file.seen.status.size {
+      (any kept in @trail.files {
+        kept.handle == file.handle and kept.seen.mark.position == file.seen.mark.position
+      })
+        or finder.was_seen_rewritten(file)
+        or copies.was_seen_refilled(file)
+    }
+  }
+
   for _ in 0..max_searches {
     findings = @search(listed) catch e {
       match e {
@@ -61,6 +79,13 @@ fn FollowedLog.search(self, listed: [Text]) -> finder.Findings {
 
 // Accounts for what the survey's listings have shown, and learns from it.
 pub fn FollowedLog.finish_survey(edit self, now: Moment) {
+  claim @tally.lost_bytes == old @tally.lost_bytes + old @news.lost_bytes
+  claim @tally.gaps == old @tally.gaps + if old @news.gap is none { 0 } else { 1 }
+  claim @news == News {} and @tally.read_bytes == old @tally.read_bytes
+  claim @trail.files.size == old @trail.files.size and every index, file in @trail.files {
+    file == LogFile { ..old @trail.files[index], is_complete: file.is_complete }
+  }
+
   news = replace(edit @news, News {})
   seconds = (now - (@surveyed_at else now)).float_seconds()
   @surveyed_at = now

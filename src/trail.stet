@@ -32,6 +32,17 @@ pub type Finding =
   | copied(Sighting)     // It was truncated, and this is its copy.
   | not_found
 
+// Whether the finding goes on from this file's position, in the same inode or else in a copy.
+pub spec fn Finding.follows_on_from(self, file: LogFile) -> Bool {
+  match self {
+    :listed(seen) | :only_held(seen) => seen.mark.has_same_inode(file.seen.mark)
+      and seen.mark.position == file.seen.mark.position
+      and seen.status.size >= file.seen.status.size
+    :copied(seen) => seen.mark.position == min(file.seen.mark.position, seen.status.size)
+    :not_found => true
+  }
+}
+
 pub data LogFile {
   seen: Sighting,
   handle: Handle? = none,
@@ -94,6 +105,20 @@ fn LogFile.could_have_become(self, status: Status, rank: Rank) -> Bool {
 }
 
 fn LogFile.see(edit self, take finding: Finding, edit news: News) {
+  proved require finding.follows_on_from(self)
+  claim if (old self).unread() >= 0 {
+    @unread() >= 0
+      and @unread() + news.lost_bytes - news.new_bytes
+        == (old self).unread() + old news.lost_bytes - old news.new_bytes
+  }
+
+  claim news.new_bytes >= old news.new_bytes and news.lost_bytes >= old news.lost_bytes
+  claim if old finding is :listed(seen) | :only_held(seen) {
+    @seen == seen and @handle == old @handle
+  }
+
+  claim if old finding is :copied(_) { news.gap is not none }
+
   @misses = if finding is :listed(_) | :copied(_) { 0 } else { @misses + 1 }
   match take finding {
     :listed(seen) | :only_held(seen) => @grow_to(seen, edit news)
@@ -154,6 +179,21 @@ pub fn Trail.is_worth_holding(self, file: LogFile) -> Bool {
   file.misses == 0 and not (@truncated is some(mark) and mark.has_same_inode(file.seen.mark))
 }
 
+// The bytes that have been seen in these files, and not read.
+pub spec fn unread_in(files: [LogFile]) -> Int {
+  files.sum(file => file.seen.status.size - file.seen.mark.position)
+}
+
+// Surveys and turns keep this true, so only a forged state could lack it.
+pub spec fn are_read_within_sizes(files: [LogFile]) -> Bool {
+  every file in files { file.seen.mark.position <= file.seen.status.size }
+}
+
+// What's waiting or lost, less what's new.
+spec fn balance(files: [LogFile], news: News) -> Int {
+  unread_in(files) + news.lost_bytes - news.new_bytes
+}
+
 // Takes in one listing. `findings` has an item for each known file, and `newcomers` are the other
 // files, from the oldest.
 pub fn Trail.update(
@@ -163,6 +203,28 @@ pub fn Trail.update(
   edit news: News,
 ) {
   require findings.size == @files.size
+  proved require every index, finding in findings { finding.follows_on_from(@files[index]) }
+  proved require every newcomer in newcomers { newcomer.mark.position == 0 }
+
+  // No byte that has been seen is forgotten: it's still waiting, or else it's counted as lost. Nor is one counted twice. (A late file's bytes are waiting, but aren't news.)
+  claim if are_read_within_sizes(old @files) {
+    are_read_within_sizes(@files)
+      and news.lost_bytes >= old news.lost_bytes
+      and balance(@files, news) >= balance(old @files, old news)
+      and (balance(@files, news) == balance(old @files, old news)
+        or @files.any(file => file.role is :late))
+  }
+
+  claim news.new_bytes >= old news.new_bytes
+
+  // A held file that's found with unread bytes is still held.
+  claim every index, file in old @files {
+    if file.handle is not none
+        and (old findings)[index] is :listed(seen) | :only_held(seen)
+        and seen.mark.position < seen.status.size {
+      any kept in @files { kept.handle == file.handle and kept.seen == seen }
+    }
+  }
 
   for index, finding in take findings {
     edit file = @files[index]
@@ -225,9 +287,25 @@ fn LogFile.is_gone(self) -> Bool {
 
 fn Trail.write_off_gone_files(edit self, edit news: News) {
   // No byte that has been seen is forgotten: it's still waiting, or else it's counted as lost.
-  claim @files.sum(file => file.seen.status.size - file.seen.mark.position) + news.lost_bytes
-    == (old @files).sum(file => file.seen.status.size - file.seen.mark.position)
-      + old news.lost_bytes
+  claim unread_in(@files) + news.lost_bytes == unread_in(old @files) + old news.lost_bytes
+  claim news.new_bytes == old news.new_bytes
+  claim if are_read_within_sizes(old @files) {
+    are_read_within_sizes(@files) and news.lost_bytes >= old news.lost_bytes
+  }
+
+  // A file that two listings have missed, and that isn't held, no longer holds up its log. If its
+  // writer wasn't seen to leave it, that's a gap.
+  claim every file in @files { file.misses < 2 or file.handle is not none }
+  claim every file in old @files {
+    if file.misses >= 2
+        and file.handle is none
+        and file.role is :generation
+        and not file.is_complete {
+      news.gap is not none
+    }
+  }
+
+  claim if old news.gap is not none { news.gap is not none }
 
   // A file that's held isn't let go while it has unread bytes.
   claim every file in old @files {
@@ -238,6 +316,10 @@ fn Trail.write_off_gone_files(edit self, edit news: News) {
 
   var index = 0
   while index < @files.size {
+    invariant news.gap is not none or every file in old @files {
+      if file.role is :generation and not file.is_complete { @files.has(file) }
+    }
+
     if not @files[index].is_gone() {
       index += 1
       continue
