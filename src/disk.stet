@@ -49,7 +49,13 @@ pub LogFolder is Folder {
     @excerpt_of(@held.get(handle) else panic("a handle was used after it was closed"), start, end)
   }
 
-  fn keep_only(edit self, handles: Set<Handle>) { @held.retain((handle, _) => handles.has(handle)) }
+  fn keep_only(edit self, handles: Set<Handle>) {
+    claim every handle: Handle {
+      @held.has(handle) == ((old @held).has(handle) and handles.has(handle))
+    }
+
+    @held.retain((handle, _) => handles.has(handle))
+  }
 }
 
 // Moves to a folder that has replaced this one. While there's none, the old one is still followed.

@@ -129,6 +129,16 @@ fn FollowedLog.note_problem(edit self, error: io.Error) {
 
 // Keeps the file at this index open, if it's still where it was.
 pub fn FollowedLog.hold(edit self, index: Size) {
+  claim @tally == old @tally and @trail.files.size == old @trail.files.size
+  claim every at, file in old @trail.files {
+    @trail.files[at]
+      == if at == index and file.handle is none {
+        LogFile { ..file, handle: @trail.files[at].handle }
+      } else {
+        file
+      }
+  }
+
   if @trail.files[index].handle is not none { return }
   @trail.files[index].handle = finder.hold(@trail.files[index]) catch error {
     return @note_problem(error)

@@ -16,6 +16,16 @@ const late_descriptors = 2
 // Has the kernel hold the process to the limit, or to its own if that's lower. Returns how many
 // descriptors are spare for holding logs.
 pub fn enforce(wanted: Int) -> Size {
+  claim if succeeds {
+    last ProcessControl.set_resource_limit(resource, soft, hard) returned answer
+      and resource is :files
+      and soft == hard
+      and hard <= wanted
+      and answer is not :failed(_)
+      and last ceiling_for returned ceiling
+      and hard == ceiling
+  }
+
   :ok(_, hard_limit) =
     Process.resource_limit(:files) else fail error.other("can't read the limit on open files")
   limit = min(wanted, hard_limit)

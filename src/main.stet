@@ -8,10 +8,18 @@ import sockets
 import ./disk { LogFolder }
 import ./folder { Folder }
 import ./follower { Follower, Settings }
+import ./holds
 import ./limit
 import ./names
 import ./service { Service }
 import ./state { StateFolder }
+
+// No log is opened until the kernel has been given the limit.
+claim before LogFolder.open(_, max_held) { last limit.enforce returned spare and max_held == spare }
+
+// Held files are only closed where it's proved which ones, and are only all let go at a stop.
+claim before Folder.keep_only(_) inside holds.rearrange { true }
+claim before Follower.let_go(_) inside Service.finish { true }
 
 // Follows every NAME.log in a folder across its rotations, and prints each line after its NAME.
 data Options {

@@ -67,7 +67,7 @@ pub fn LogFile.is_pinned(self) -> Bool { @misses > 0 and @handle is not none }
 
 // Gives up the handle of a file that can be opened again.
 pub fn LogFile.release(edit self) {
-  claim if old @misses > 0 { @handle == old @handle }
+  claim if old @misses > 0 { @handle == old @handle } else { @handle is none }
 
   if not @is_pinned() { @handle = none }
 }
