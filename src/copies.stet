@@ -1,12 +1,15 @@
 // Rotation by copying a live file and then truncating it, as logrotate's copytruncate does. The
 // lines move to another inode, and for a while they're in both.
 import ./finder { Disturbed, Findings }
-import ./folder { Excerpt, Folder }
+import ./folder { Excerpt, Folder, Handle }
 import ./mark { Mark }
 import ./trail { LogFile, Sighting }
 
-pub spec fn was_seen_refilled(file: LogFile) -> Bool {
-  any was_refilled(live_file, _, _) returned is_refilled { live_file == file and is_refilled }
+// Whether a live file with this handle was found to have been truncated and written to again.
+pub spec fn was_seen_refilled(handle: Handle?) -> Bool {
+  any was_refilled(live_file, _, _) returned is_refilled {
+    live_file.handle == handle and is_refilled
+  }
 }
 
 // Takes the copies out of the newcomers, so that their lines aren't printed again.
@@ -18,7 +21,8 @@ pub fn sort_out(known: [LogFile], edit findings: Findings) {
   claim if succeeds {
     every index, finding in old findings.known {
       if finding is :listed(_) | :only_held(_) {
-        findings.known[index] is :listed(_) | :only_held(_) or was_seen_refilled(known[index])
+        findings.known[index] is :listed(_) | :only_held(_)
+          or was_seen_refilled(known[index].handle)
       }
     }
   }
@@ -29,7 +33,8 @@ pub fn sort_out(known: [LogFile], edit findings: Findings) {
     invariant findings.follow_on_from(known)
     invariant every earlier, finding in old findings.known {
       if finding is :listed(_) | :only_held(_) {
-        findings.known[earlier] is :listed(_) | :only_held(_) or was_seen_refilled(known[earlier])
+        findings.known[earlier] is :listed(_) | :only_held(_)
+          or was_seen_refilled(known[earlier].handle)
       }
     }
 

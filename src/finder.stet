@@ -20,12 +20,12 @@ pub spec fn Findings.follow_on_from(self, known: [LogFile]) -> Bool {
     and every newcomer in @newcomers { newcomer.mark.position == 0 }
 }
 
-// Whether a look at this file showed that it had shrunk, or had other bytes.
-pub spec fn was_seen_rewritten(file: LogFile) -> Bool {
-  (any LogFile.recognizes(looked_at, _, _) returned is_same { looked_at == file and not is_same })
-    or any Folder.held_excerpt(handle, _, _) returned excerpt {
-      handle == file.handle and excerpt is none
-    }
+// Whether a look at the file with this handle showed that it had shrunk, or had other bytes.
+pub spec fn was_seen_rewritten(held: Handle) -> Bool {
+  (any LogFile.recognizes(looked_at, _, _) returned is_same {
+    looked_at.handle == held and not is_same
+  })
+    or any Folder.held_excerpt(handle, _, _) returned excerpt { handle == held and excerpt is none }
 }
 
 // `listed` are the log's names in a listing of the folder, which may be out of date already.
@@ -35,8 +35,8 @@ pub fn find_files(label: Str, listed: [Text], known: [LogFile]) -> Findings {
   // A held file is always found, with or without a name, unless it has been rewritten.
   claim if succeeds {
     every index, file in known {
-      if file.handle is not none {
-        result.known[index] is :listed(_) | :only_held(_) or was_seen_rewritten(file)
+      if file.handle is some(handle) {
+        result.known[index] is :listed(_) | :only_held(_) or was_seen_rewritten(handle)
       }
     }
   }

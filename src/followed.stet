@@ -3,6 +3,7 @@ import bytes { Bytes }
 import io
 import ./copies
 import ./finder
+import ./folder { Handle }
 import ./habits { Habits }
 import ./lines
 import ./trail { LogFile, News, Sighting, Trail }
@@ -37,6 +38,17 @@ pub FollowedLog is Bytes {
   skip problem
 }
 
+pub spec fn FollowedLog.holds_unread_bytes(self, handle: Handle) -> Bool {
+  any file in @trail.files {
+    file.handle == handle and file.seen.mark.position < file.seen.status.size
+  }
+}
+
+// Holding a file can't save its bytes from that.
+pub spec fn was_rewritten(handle: Handle) -> Bool {
+  finder.was_seen_rewritten(handle) or copies.was_seen_refilled(handle)
+}
+
 // Brings the trail up to date. `listed` are this log's names in a new listing of the folder.
 pub fn FollowedLog.survey(edit self, listed: [Text]) {
   // Each byte that was waiting still is, or has been counted as lost.
@@ -46,14 +58,10 @@ pub fn FollowedLog.survey(edit self, listed: [Text]) {
         >= trail.unread_in(old @trail.files) + old @news.lost_bytes
   }
 
-  // A held file with unread bytes stays held, at the same position, unless it has been rewritten.
-  claim every file in old @trail.files {
-    if file.handle is not none and file.seen.mark.position < file.seen.status.size {
-      (any kept in @trail.files {
-        kept.handle == file.handle and kept.seen.mark.position == file.seen.mark.position
-      })
-        or finder.was_seen_rewritten(file)
-        or copies.was_seen_refilled(file)
+  // A held file with unread bytes stays held, unless it has been rewritten.
+  claim every handle: Handle {
+    if (old self).holds_unread_bytes(handle) {
+      @holds_unread_bytes(handle) or was_rewritten(handle)
     }
   }
 

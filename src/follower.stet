@@ -1,7 +1,7 @@
 // All the logs in the folder: surveys them, and shares out the turns.
 import io
 import ./finder
-import ./folder { Folder, Identity }
+import ./folder { Folder, Handle, Identity }
 import ./followed { FollowedLog }
 import ./holds
 import ./names
@@ -40,6 +40,17 @@ pub fn Follower.survey(edit self) {
     }
   }
 
+  // A held file with unread bytes is only let go if it's still under its name, or was rewritten.
+  claim @logs.size >= old @logs.size and every index, log in old @logs {
+    every handle: Handle {
+      if log.holds_unread_bytes(handle) {
+        @logs[index].holds_unread_bytes(handle)
+          or followed.was_rewritten(handle)
+          or holds.was_seen_in_place(handle)
+      }
+    }
+  }
+
   for index, listed in @list_by_log() { @logs[index].survey(listed) }
 
   // The further listings that a new or a missing file needs come at once, so they delay nothing.
@@ -58,6 +69,9 @@ pub fn Follower.survey(edit self) {
 
 // Lists the folder, and returns the names for each log. Logs that are new are added.
 fn Follower.list_by_log(edit self) -> List<List<Text>> {
+  claim @logs.size >= old @logs.size
+    and every index, log in old @logs { @logs[index].trail == log.trail }
+
   var by_log = List.filled(@logs.size, List<Text>()), unfamiliar = List<Text>()
   for name in take list_folder() {
     if names.parse(name) is some(parsed) and @indexes.get(parsed.label) is some(index) {

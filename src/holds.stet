@@ -1,6 +1,6 @@
 // Moves the spare handles to the files that need them most.
 import ./choice { Candidate }
-import ./folder { Folder }
+import ./folder { Folder, Handle }
 import ./followed { FollowedLog }
 import ./risk
 import ./trail { LogFile }
@@ -9,14 +9,9 @@ import ./trail { LogFile }
 // read would collect them all. So no log gets more than half.
 fn share_of(max_held: Size) -> Size { max_held.ceil_div(2) }
 
-// Whether the survey listed the file, and its name has led to it since.
-pub spec fn was_seen_in_place(file: LogFile) -> Bool {
-  file.misses == 0
-    and any Folder.status(name) returned found {
-      name == file.seen.name
-        and found is some(status)
-        and status.identity == file.seen.mark.identity
-    }
+// Whether the survey listed the file with this handle, and its name has led to it since.
+pub spec fn was_seen_in_place(handle: Handle?) -> Bool {
+  any must_keep(file) returned is_stuck { file.handle == handle and not is_stuck }
 }
 
 pub spec fn is_rearranged(before: FollowedLog, after: FollowedLog) -> Bool {
@@ -25,7 +20,7 @@ pub spec fn is_rearranged(before: FollowedLog, after: FollowedLog) -> Bool {
     and every index, file in before.trail.files {
       handle = after.trail.files[index].handle
       after.trail.files[index] == LogFile { ..file, handle }
-        and (file.handle is none or handle == file.handle or was_seen_in_place(file))
+        and (file.handle is none or handle == file.handle or was_seen_in_place(file.handle))
     }
 }
 
@@ -38,7 +33,7 @@ pub fn rearrange(edit logs: [FollowedLog], max_held: Size, interval: Duration, n
   claim before Folder.keep_only(handles) {
     every log in old logs {
       every file in log.trail.files {
-        if file.handle is some(handle) { handles.has(handle) or was_seen_in_place(file) }
+        if file.handle is some(handle) { handles.has(handle) or was_seen_in_place(file.handle) }
       }
     }
   }
@@ -65,7 +60,7 @@ pub fn rearrange(edit logs: [FollowedLog], max_held: Size, interval: Duration, n
     every file_index, file in log.trail.files {
       file.handle is none
         or logs[log_index].trail.files[file_index] == file
-        or was_seen_in_place(file)
+        or was_seen_in_place(file.handle)
     }
   }
 
@@ -101,7 +96,7 @@ fn release_all_but(edit logs: [FollowedLog], wanted: Set<(Size, Size)>) {
 fn files_to_keep(logs: [FollowedLog]) -> Set<(Size, Size)> {
   claim every log_index, log in logs {
     every file_index, file in log.trail.files {
-      file.handle is none or result.has((log_index, file_index)) or was_seen_in_place(file)
+      file.handle is none or result.has((log_index, file_index)) or was_seen_in_place(file.handle)
     }
   }
 
@@ -118,7 +113,14 @@ fn files_to_keep(logs: [FollowedLog]) -> Set<(Size, Size)> {
 // A survey that was disturbed, or that couldn't read one of a log's files, hasn't noticed what was
 // deleted. So a held file's name is looked up again before it may be let go.
 fn must_keep(file: LogFile) -> Bool {
-  claim result or file.handle is none or was_seen_in_place(file)
+  claim result
+    or file.handle is none
+    or (file.misses == 0
+      and any Folder.status(name) returned found {
+        name == file.seen.name
+          and found is some(status)
+          and status.identity == file.seen.mark.identity
+      })
 
   if file.handle is none { return false }
   if file.is_pinned() { return true }
