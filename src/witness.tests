@@ -18,12 +18,15 @@ pub data Witness {
   is_exact: Bool,  // if not, only the order of the numbered lines is checked
   mistakable: Set<Origin> = Set(),
   surely_seen: Map<Origin, Int> = Map(),  // each file's size at its last calm survey
-  maybe_seen: Map<Origin, Int> = Map(),   // its size after the last survey that it lived to see
-  accounted: Int = 0,                     // bytes that are read, waiting or counted as lost
-  unaccounted: Int = 0,                   // all the other bytes, at the last calm survey
-  earlier_gaps: Int = 0,                  // gaps that can't stand for any later loss
-  owed: Set<Text> = Set(),                // lines that were there when the follower caught up
-  pinned: Set<Origin> = Set(),            // files that were held when they were deleted
+  maybe_seen: Map<Origin, Int> = Map(),  // its size after the last survey that it lived to see
+  accounted: Int = 0,  // bytes that are read, waiting or counted as lost
+  unaccounted: Int = 0,  // all the other bytes, at the last calm survey
+  earlier_gaps: Int = 0,  // gaps that can't stand for any later loss
+  gaps: Int = 0,  // at the last calm survey
+  left: Set<Origin> = Set(),  // files that a calm survey saw after the writer had left them
+  cleared: Set<Origin> = Set(),  // files whose going can't be the cause of a new gap
+  owed: Set<Text> = Set(),  // lines that were there when the follower caught up
+  pinned: Set<Origin> = Set(),  // files that were held when they were deleted
 }
 
 pub fn Witness.check_survey(edit self, before: Truth, after: Truth, log: FollowedLog) {
@@ -38,7 +41,10 @@ pub fn Witness.check_survey(edit self, before: Truth, after: Truth, log: Followe
   expect accounted <= @maybe_seen.values().sum()
   expect log.trail.unread(:late) == 0
   @accounted = accounted
-  if before.step == after.step { @check_gaps(after, log.tally.gaps) }
+  if before.step == after.step {
+    @check_gaps(after, log.tally.gaps)
+    if not @goes_by_bytes { @check_false_gaps(after, log.tally.gaps) }
+  }
 }
 
 fn Witness.note_files(edit self, before: Truth, after: Truth) {
@@ -65,6 +71,20 @@ fn Witness.check_gaps(edit self, truth: Truth, gaps: Int) {
 
   // While the log has no file, its last gap is still open.
   if not truth.named.is_empty() { @earlier_gaps = gaps }
+}
+
+// A renamed file can be deleted without a gap, once two calm surveys have seen the writer in a
+// newer one.
+fn Witness.check_false_gaps(edit self, truth: Truth, gaps: Int) {
+  origins = truth.written.keys()
+  if origins.all(origin => truth.named.has(origin) or @cleared.has(origin)) { expect gaps == @gaps }
+  @gaps = gaps
+
+  for index, origin in origins {
+    is_left = origins[index + 1..].any(newer => not truth.written[newer].is_empty())
+    is_seen_again = truth.named.has(origin) and is_left and not @left.add(origin)
+    if is_seen_again or not truth.can_reach(origin) { @cleared.add(origin) }
+  }
 }
 
 fn finished_lines(text: Str) -> List<Str> {

@@ -13,15 +13,16 @@ def write(folder, label, text):
 
 
 def make_logs(folder):
-    """The other logs' old files show that they rotate once an hour."""
+    """Each log has as much history to read. The safe ones' old files show an hourly rotation."""
     os.mkdir(folder)
     for label in LABELS:
+        for hours in [2, 1]:
+            write(folder, label, f"old {'.' * 10_000}")
+            if label not in BRIEF:
+                path = f"{folder}/{label}.log.{hours}"
+                os.rename(f"{folder}/{label}.log", path)
+                os.utime(path, (time.time() - 3600 * hours,) * 2)
         write(folder, label, "after 0")
-        for hours in [] if label in BRIEF else [2, 1]:
-            path = f"{folder}/{label}.log.{hours}"
-            with open(path, "w") as old:
-                old.write(f"old {'.' * 10_000}\n")
-            os.utime(path, (time.time() - 3600 * hours,) * 2)
 
 
 def play_round(folder, number):
