@@ -1,5 +1,6 @@
 import system { FakeLog }
 import tasks
+import ./account
 import ./fake_folder { FakeFolder }
 
 with Folder = FakeFolder {}, Log = FakeLog.new()
@@ -133,4 +134,18 @@ test "a held file that's deleted while its log can't be surveyed isn't let go" {
   Folder.denied = []
   follower.survey()
   expect follower.next_text() == "a\ttwo\n"
+}
+
+test "a file that becomes unreadable after the survey holds up its own log and no other" {
+  var follower = Follower.new(Settings {})
+  for name in ["a.log", "b.log"] { Folder.write(name, "one\n") }
+  follower.survey()
+  Folder.denied = ["a.log"]
+  expect follower.next_text() == "b\tone\n" and follower.next_text() == ""
+  expect account.as_table(follower.logs).lines()[1..]
+    == ["a\t0\t4\t0\t0\t0\t0\t0\t0\t0\ta.log: access is denied", "b\t4\t0\t0\t0\t0\t0\t0\t0\t0\t-"]
+
+  Folder.denied = []
+  follower.survey()
+  expect follower.next_text() == "a\tone\n" and follower.logs[0].problem is none
 }
