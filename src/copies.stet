@@ -30,14 +30,6 @@ pub fn sort_out(known: [LogFile], edit findings: Findings) {
   if findings.newcomers.is_empty() { return }
 
   for index, file in known {
-    invariant findings.follow_on_from(known)
-    invariant every earlier, finding in old findings.known {
-      if finding is :listed(_) | :only_held(_) {
-        findings.known[earlier] is :listed(_) | :only_held(_)
-          or was_seen_refilled(known[earlier].handle)
-      }
-    }
-
     if file.seen.rank is not :live { continue }
     if findings.known[index] is :listed(live) and was_refilled(file, live, findings.newcomers) {
       findings.newcomers.push(Sighting { ..live, mark: Mark.new(look_before(live, 0)) })

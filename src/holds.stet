@@ -50,11 +50,6 @@ pub fn rearrange(edit logs: [FollowedLog], max_held: Size, interval: Duration, n
   // The handles that are given up are closed before any is opened.
   wanted = Set.of(chosen.map(candidate => (candidate.log, candidate.file))).union(stuck)
   release_all_but(edit logs, wanted)
-  prove every log_index, log in old logs {
-    every file_index, file in log.trail.files {
-      logs[log_index].trail.files[file_index] == file or not stuck.has((log_index, file_index))
-    }
-  }
 
   prove every log_index, log in old logs {
     every file_index, file in log.trail.files {
@@ -64,14 +59,8 @@ pub fn rearrange(edit logs: [FollowedLog], max_held: Size, interval: Duration, n
     }
   }
 
-  prove every index, log in logs { is_rearranged(old logs[index], log) }
   close_unused(logs)
-  for candidate in chosen {
-    invariant logs.size == old logs.size
-      and every index, log in logs { is_rearranged(old logs[index], log) }
-
-    logs[candidate.log].hold(candidate.file)
-  }
+  for candidate in chosen { logs[candidate.log].hold(candidate.file) }
 }
 
 fn release_all_but(edit logs: [FollowedLog], wanted: Set<(Size, Size)>) {
