@@ -3,7 +3,7 @@
 import ./finder { Disturbed, Findings }
 import ./folder { Excerpt, Folder, Handle }
 import ./mark { Mark }
-import ./trail { LogFile, Sighting }
+import ./trail { Finding, LogFile, Sighting }
 
 // Whether a live file with this handle was found to have been truncated and written to again.
 pub spec fn was_seen_refilled(handle: Handle?) -> Bool {
@@ -31,7 +31,7 @@ pub fn sort_out(known: [LogFile], edit findings: Findings) {
 
   for index, file in known {
     if file.seen.rank is not :live { continue }
-    if findings.known[index] is :listed(live) and was_refilled(file, live, findings.newcomers) {
+    if findings.known[index] is :listed(live) and was_refilled(file, index, findings) {
       findings.newcomers.push(Sighting { ..live, mark: Mark.new(look_before(live, 0)) })
       findings.known[index] = :not_found
     }
@@ -54,14 +54,22 @@ fn live_sighting(findings: Findings) -> Sighting? {
 // A live file that was last seen empty, or with only a banner, still looks the same after it has
 // been truncated and written to. But then there's a copy of what was seen, which goes on
 // differently.
-fn was_refilled(file: LogFile, live: Sighting, newcomers: [Sighting]) -> Bool {
+fn was_refilled(file: LogFile, index: Size, findings: Findings) -> Bool {
+  :listed(live) = findings.known[index] else return false
+
   // Without birth times, an older file that a listing missed looks like such a copy too.
   if live.rank is not :live or (live.mark.born is none and live.mark.position == 0) { return false }
-  newcomers.any(newcomer => {
+  findings.newcomers.any(newcomer => {
     may_be_younger(newcomer, live)
+      and not is_restored(newcomer, findings.known[..index])
       and file.seen.mark.has_same_bytes(look_before(newcomer, live.mark.position))
       and not is_copy(newcomer, live)
   })
+}
+
+// A new file that belongs before known ones is an old one that has been put back, and not a copy.
+fn is_restored(newcomer: Sighting, earlier: [Finding]) -> Bool {
+  earlier.any(finding => finding is :listed(seen) and newcomer.rank.is_older_than(seen.rank))
 }
 
 // Finds where the lines of a live file that has gone are now. Having the same bytes only counts if

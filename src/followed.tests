@@ -411,3 +411,13 @@ test "an old copy with only a banner isn't taken for the copy of a later file" {
   if each(true, false) { log.survey(["a.log-1", "a.log"]) }  // This listing misses the new copy.
   expect log.catch_up() == "two" and log.tally.lost_bytes == 0
 }
+
+test "an old file that's restored isn't taken for a copy of an empty live file" {
+  var log = log_a()
+  Folder.write("a.log.1", "two\n")
+  Folder.write("a.log", "")
+  expect log.catch_up() == "two"
+
+  Folder.write("a.log.2", "one\n")
+  expect log.catch_up() == "" and log.trail.unread(:late) == 4 and log.tally.gaps == 0
+}
