@@ -41,7 +41,7 @@ pub fn find_files(label: Str, listed: [Text], known: [LogFile]) -> Findings {
     }
   }
 
-  entries = look_up(label, listed)
+  entries = look_up(label, listed, known)
   var unclaimed = Map.of(entries, entry => (entry.status.identity, entry))
   var findings = List.filled(known.size, Finding.not_found)
 
@@ -68,7 +68,7 @@ pub fn find_files(label: Str, listed: [Text], known: [LogFile]) -> Findings {
   newcomers = unknown.map(entry => meet(entry))
 
   // A newcomer's place is decided by the ranks, so they all have to be from the same moment.
-  if not newcomers.is_empty() and not is_same_arrangement(entries, look_up(label, listed)) {
+  if not newcomers.is_empty() and not is_same_arrangement(entries, look_up(label, listed, known)) {
     fail Disturbed {}
   }
 
@@ -95,9 +95,15 @@ pub fn would_jump_ahead(rank: Rank, later: [Finding]) -> Bool {
 
 // Returns the log's files, from the oldest. They're looked up from the newest, the way that a
 // rotation moves them, so that none can slip past. One that's met twice is where it was met last.
-fn look_up(label: Str, listed: [Text]) -> List<Entry> {
+fn look_up(label: Str, listed: [Text], known: [LogFile]) -> List<Entry> {
   var wanted = Set.of(listed)
   wanted.add(names.live_name(label))
+
+  // Two rotations can hide a file from two listings in a row, but its last name leads to it.
+  for file in known {
+    if not wanted.has(file.seen.name) { wanted.add(file.seen.name) }
+  }
+
   var ranked = wanted.map(name => (copy name, names.parse_as(label, name)))
   ranked.sort_with((a, b) => b.1.rank.is_older_than(a.1.rank))
 
@@ -208,7 +214,7 @@ pub fn read_on(label: Str, file: LogFile, end: Size) -> Excerpt? {
 
   if file.handle is some(handle) { return read_held(file, handle, end) }
   if read_as(file, file.seen.name, file.seen.rank, end) is some(excerpt) { return excerpt }
-  entries = look_up(label, [file.seen.name])
+  entries = look_up(label, [file.seen.name], [])
   entry = try entries.first_where(entry => entry.status.identity == file.seen.mark.identity)
   read_as(file, entry.name, entry.rank, end)
 }

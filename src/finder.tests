@@ -58,3 +58,11 @@ test "two known files are never found in one" {
   findings = find_files("a", ["a.log"], first_files() + first_files())
   expect findings.known.map(finding => finding is :listed(_)) == [false, true]
 }
+
+test "a numbered file is found again even if the listing has neither its old name nor its new one" {
+  Folder.write("a.log.1", "one\n")
+  Folder.write("a.log", "two\n")
+  known = first_files()
+  Folder.apply(:rename("a.log.1", "a.log.2"))
+  expect find_files("a", ["a.log"], known).known[0] is :listed(seen) and seen.name == "a.log.2"
+}
