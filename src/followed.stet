@@ -137,7 +137,7 @@ fn FollowedLog.note_problem(edit self, error: io.Error) {
 
 // Keeps the file at this index open, if it's still where it was.
 pub fn FollowedLog.hold(edit self, index: Size) {
-  claim @tally == old @tally and @trail.files.size == old @trail.files.size
+  claim @tally == old @tally and @news == old @news and @trail.files.size == old @trail.files.size
   claim every at, file in old @trail.files {
     @trail.files[at]
       == if at == index and file.handle is none {

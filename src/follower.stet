@@ -6,6 +6,7 @@ import ./followed { FollowedLog }
 import ./holds
 import ./names
 import ./rota { Rota }
+import ./trail { News }
 
 // One to miss a file, one to write it off and meet the next, and one to settle that.
 const max_listings = 3
@@ -38,6 +39,11 @@ pub fn Follower.survey(edit self) {
     @rota.is_waiting.size == @logs.size and every index, log in @logs {
       @rota.is_waiting[index] == (log.trail.next_to_read() is not none)
     }
+  }
+
+  // No log's news is left out of its totals.
+  claim if succeeds {
+    every log in @logs { log.news == News {} }
   }
 
   // A held file with unread bytes is only let go if it's still under its name, or was rewritten.

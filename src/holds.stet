@@ -16,6 +16,7 @@ pub spec fn was_seen_in_place(handle: Handle?) -> Bool {
 
 pub spec fn is_rearranged(before: FollowedLog, after: FollowedLog) -> Bool {
   after.tally == before.tally
+    and after.news == before.news
     and after.trail.files.size == before.trail.files.size
     and every index, file in before.trail.files {
       handle = after.trail.files[index].handle
@@ -66,6 +67,7 @@ pub fn rearrange(edit logs: [FollowedLog], max_held: Size, interval: Duration, n
 fn release_all_but(edit logs: [FollowedLog], wanted: Set<(Size, Size)>) {
   claim every log_index, log in old logs {
     logs[log_index].tally == log.tally
+      and logs[log_index].news == log.news
       and logs[log_index].trail.files.size == log.trail.files.size
       and every file_index, file in log.trail.files {
         after = logs[log_index].trail.files[file_index]

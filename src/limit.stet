@@ -22,7 +22,8 @@ pub fn enforce(wanted: Int) -> Size {
       and soft == hard
       and hard <= wanted
       and answer is not :failed(_)
-      and last ceiling_for returned ceiling
+      and last ceiling_for(limit, _) returned ceiling
+      and limit <= wanted
       and hard == ceiling
   }
 

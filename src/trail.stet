@@ -117,7 +117,9 @@ fn LogFile.see(edit self, take finding: Finding, edit news: News) {
     @seen == seen and @handle == old @handle
   }
 
-  claim if old finding is :copied(_) { news.gap is not none }
+  claim if old finding is :not_found { @seen == old @seen }
+  claim if old news.gap is not none { news.gap is not none }
+  claim if old finding is :copied(seen) { @seen == seen and news.gap is not none }
 
   @misses = if finding is :listed(_) | :copied(_) { 0 } else { @misses + 1 }
   match take finding {
@@ -194,6 +196,15 @@ spec fn balance(files: [LogFile], news: News) -> Int {
   unread_in(files) + news.lost_bytes - news.new_bytes
 }
 
+// Whether each of the `files` that's held with unread bytes is still there in `later`.
+spec fn are_kept(files: [LogFile], later: [LogFile]) -> Bool {
+  every file in files {
+    if file.handle is not none and file.seen.mark.position < file.seen.status.size {
+      any kept in later { kept.handle == file.handle and kept.seen == file.seen }
+    }
+  }
+}
+
 // Takes in one listing. `findings` has an item for each known file, and `newcomers` are the other
 // files, from the oldest.
 pub fn Trail.update(
@@ -216,6 +227,21 @@ pub fn Trail.update(
   }
 
   claim news.new_bytes >= old news.new_bytes
+  claim if old news.gap is not none or (old findings).any(finding => finding is :copied(_)) {
+    news.gap is not none
+  }
+
+  // No position is made up: each file is as it was found, or else as it was last seen.
+  claim every file in @files {
+    (old newcomers).has(file.seen) or any index, finding in old findings {
+      file.seen
+        == if finding is :listed(seen) | :only_held(seen) | :copied(seen) {
+          seen
+        } else {
+          old @files[index].seen
+        }
+    }
+  }
 
   // A held file that's found with unread bytes is still held.
   claim every index, file in old @files {
@@ -227,10 +253,25 @@ pub fn Trail.update(
   }
 
   for index, finding in take findings {
+    invariant if old news.gap is not none
+        or (old findings)[..index].any(each => each is :copied(_)) {
+      news.gap is not none
+    }
+
     edit file = @files[index]
     is_truncated = finding is :copied(_) or (finding is :not_found and file.handle is not none)
     if is_truncated { @truncated = file.seen.mark }
     file.see(finding, edit news)
+  }
+
+  spec found = @files
+  prove every index, finding in old findings {
+    found[index].seen
+      == if finding is :listed(seen) | :only_held(seen) | :copied(seen) {
+        seen
+      } else {
+        old @files[index].seen
+      }
   }
 
   if @files.any(file => file.has_just_broken_trail()) { news.gap = news.gap else :after_file }
@@ -241,9 +282,26 @@ pub fn Trail.update(
   if @files.any(file => file.misses == 1 and not file.is_settled()) { return }
 
   @note_links()
-  for newcomer in take newcomers { @admit(newcomer, edit news) }
+  for newcomer in take newcomers {
+    invariant are_kept(found, @files)
+    invariant every file in @files {
+      (old newcomers).has(file.seen) or any known in found { known.seen == file.seen }
+    }
+
+    @admit(newcomer, edit news)
+  }
+
+  spec admitted = @files
   for edit file in @files { file.count_listing() }
   @note_complete_files(edit news)
+  prove every index, file in admitted {
+    @files[index].seen == file.seen and @files[index].handle == file.handle
+  }
+
+  prove are_kept(found, @files)
+  prove every file in @files {
+    (old newcomers).has(file.seen) or any known in found { known.seen == file.seen }
+  }
 }
 
 fn Trail.admit(edit self, take sighting: Sighting, edit news: News) {
@@ -258,7 +316,8 @@ fn Trail.admit(edit self, take sighting: Sighting, edit news: News) {
         earlier.misses > 0 or not (old sighting).rank.is_older_than(earlier.seen.rank)
       }
       and (place == @files.size - 1
-        or (old sighting).rank.is_older_than(@files[place + 1].seen.rank))
+        or (@files[place + 1].misses == 0
+          and (old sighting).rank.is_older_than(@files[place + 1].seen.rank)))
   }
 
   place = @files.find_where(
@@ -306,6 +365,7 @@ fn Trail.write_off_gone_files(edit self, edit news: News) {
   }
 
   claim if old news.gap is not none { news.gap is not none }
+  claim every file in @files { (old @files).has(file) }
 
   // A file that's held isn't let go while it has unread bytes.
   claim every file in old @files {
@@ -336,6 +396,11 @@ fn Trail.write_off_gone_files(edit self, edit news: News) {
 
 // A new file that's still empty shows nothing, since the writer may not have switched to it yet.
 fn Trail.note_complete_files(edit self, edit news: News) {
+  claim news == News { ..old news, rotations: news.rotations }
+  claim @files.size == old @files.size and every index, file in @files {
+    file == LogFile { ..old @files[index], is_complete: file.is_complete }
+  }
+
   newest =
     @files.find_last_where(file => file.role is :generation and file.is_settled()) else return
   for edit file in @files[..newest] {
