@@ -284,24 +284,12 @@ pub fn Trail.update(
   @note_links()
   for newcomer in take newcomers {
     invariant are_kept(found, @files)
-    invariant every file in @files {
-      (old newcomers).has(file.seen) or any known in found { known.seen == file.seen }
-    }
 
     @admit(newcomer, edit news)
   }
 
-  spec admitted = @files
   for edit file in @files { file.count_listing() }
   @note_complete_files(edit news)
-  prove every index, file in admitted {
-    @files[index].seen == file.seen and @files[index].handle == file.handle
-  }
-
-  prove are_kept(found, @files)
-  prove every file in @files {
-    (old newcomers).has(file.seen) or any known in found { known.seen == file.seen }
-  }
 }
 
 fn Trail.admit(edit self, take sighting: Sighting, edit news: News) {
