@@ -9,10 +9,10 @@
 - **What if an older file turns up after a newer one has been begun?** Printing it would break the
   order, which the spec makes a rule. So it's left unread, and the account shows it.
 - **Can a file system without birth times be used?** It's allowed, but there a file is known only by
-  its inode, name and bytes. If a new live file gets the inode of one that wasn't held, and repeats
-  all the bytes that are checked, nothing tells them apart, and rules 3 to 5 can fail. That includes
-  a file that was last seen empty. On any file system, the same goes for a file that's truncated and
-  then refilled with those bytes.
+  its inode, name and bytes. If a new file gets the inode of one that wasn't held, and repeats all
+  the bytes that are checked, nothing may tell them apart, and rules 3 to 5 can fail. That includes
+  a file that was last seen empty, or with only a banner. On any file system, the same goes for a
+  file that's truncated and then refilled with those bytes, unless the next listing shows its copy.
 - **Should a restart go on from where the last run stopped?** The spec doesn't say, so that's the
   option `--state`.
 
@@ -36,6 +36,7 @@
 - Lines are passed on as bytes. In a label, `%`, `+`, spaces and all but printable ASCII are
   percent-encoded.
 - Lines that a second writer adds to an old file are printed when they're seen, after newer lines.
+  They can come between the pieces of a long line.
 - Only regular files count. Links and subfolders are ignored.
 - A number of up to five digits after `.log.` is a rotation's number, and any other is a stamp.
 - A known file that's given any other name in the folder stays with its log. One that was never seen
@@ -43,6 +44,10 @@
 - A file that's copied and then deleted, and not truncated, may be printed twice.
 - A gap is counted whenever a loss can't be ruled out. So a log that keeps no old file, or is copied
   and truncated, has one at each rotation, even if nothing was missed.
+- Without birth times, a file that was last seen empty and has been renamed makes a gap too.
+- A rotated file that only has bytes that the live file begins with may be a copy that's being made.
+  Unless it was born first, it's left unread while that's so, and may then count as late.
+- A held file is looked up by name just before it's let go. One that's deleted in between is lost.
 - A held file that's deleted with no successor is let go after a minute without a write.
 - A file that can't be read holds up its own log until it can be, and no other.
 - If the folder is moved away, it's still followed until another takes its place.

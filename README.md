@@ -54,30 +54,70 @@ found.
 
 ## What's proved
 
-- **The limit.** No more logs are held open than the number of spare handles. The ceiling that's
-  given to the kernel, plus the descriptors already above it, is within the limit, and the kernel
-  enforces that ceiling. Working out how many handles are spare is only tested.
-- **Turns.** If any log is waiting, one gets a turn. Each turn brings every other waiting log nearer
-  to its own, and puts the log that had it behind them all. That a turn reads at most 64 KiB, and
-  that a log with lines asks for one, is only tested.
+The proofs take the system's answers about a file's identity, size and bytes as true. That
+src/disk.stet passes them on rightly is only tested, apart from how many bytes it reads.
+
+- **The limit.** No more logs are held open than the number of spare handles. The ceiling, plus the
+  descriptors already above it, is within the limit, and the folder isn't opened until the kernel
+  has accepted that ceiling. The kernel enforces it at run time. Counting the descriptors, and so
+  how many handles are spare, is only tested.
+- **Turns.** A log's oldest unread file is picked once two listings have shown it, if it can be
+  found, and is complete or has grown since it was left with half a line. After a survey, each such
+  log is waiting. It goes on waiting until it has nothing to read, or a file can't be found or read.
+  Each turn brings every other waiting log nearer to its own, and puts the log that had it behind
+  them all. A turn reads no more than the turn size, and if it finds its file, it moves on unless
+  only half a line is left. That new files do get listed, that the main loop keeps giving turns, and
+  that the turn size is 64 KiB, are only tested.
+- **Each once.** A turn prints exactly the bytes that its file's position moves past, with the log's
+  label, and moves no other position. It only ends within a line at the end of a complete file, or
+  if that line fills the turn. A listing leaves each position where it was, or at the end of a copy
+  that's shorter. Telling which file is a copy, never meeting a known file as a new one, escaping
+  the label, and writing the stream and the state, are only tested.
 - **Order.** A file isn't picked for reading while a file before it in its log has unread bytes,
-  apart from late ones. Putting the files in the right order is only tested.
-- **Reused inodes.** A turn only reads on from a position if the file has the same identity and birth
-  time, and the same hashes of its opening bytes and of the bytes before that position. Moving a
-  position to a truncated file's copy is only tested.
-- **Losses.** When files are written off, every unread byte of theirs is counted as lost, and a held
-  file with unread bytes isn't among them. Noticing gaps, and the table itself, are only tested.
+  apart from late ones. A new file goes just before the first listed one that's newer by its name,
+  and is late if, and only if, a file after it has been begun. Which names are newer, and so that
+  the files are in the order that they were written, is only tested.
+- **Reused inodes.** A turn only reads on from a position if the file has the same identity and
+  birth time, and the same hashes of its opening bytes and of the bytes before that position. A new
+  file starts at its first byte. A file that has only been added to passes those checks, and with a
+  birth time or a handle, nothing more is asked of it. Finding it under a new name, and that a
+  survey looks at the right bytes, are only tested.
+- **Losses.** After a listing, each byte that was waiting still is, or has been counted as lost,
+  given that no position in a saved state is past its file's end. Unless the log has a late file,
+  the bytes that are waiting or lost grow by just those that are new. Writing off a file whose
+  writer wasn't seen to leave it makes a gap, and so does moving to a copy. The end of a survey adds
+  those to the log's totals. The other gaps, the estimates and the table are only tested.
+- **Deleted files.** A held file with unread bytes is still held after a survey, unless it was seen
+  to have been truncated or rewritten, or its name still led to it just before it was let go. Moving
+  the handles closes no others, they're closed nowhere else, and a turn drops none. The call that
+  lets go of them all is only made at a stop.
 - **Holding.** Given the risks, a file is only passed over for files that are at least as much at
   risk, or because its log has had its allowance. The risks are a forecast, which is only tested.
 
 ## What's tested
 
-src/races.tests rotates logs at random between any two of the follower's calls, on a fake file system
-that reuses inodes. It checks that lines come once and in order, that all of them come if no file is
-deleted, and that otherwise the account shows a loss or a gap. The last needs birth times.
+src/races.tests rotates logs at random between any two of the follower's calls, on a fake file
+system that reuses inodes, with and without birth times. Files may begin with the same banner, lines
+may take several turns, and the follower may be stopped or killed and go on from its saved state.
+Against what was really written, it checks that:
+
+- lines come once and in order, and all of them come if no file is deleted
+- no line is missing that was there when the follower caught up, or was in a held file that was
+  deleted
+- after each survey, the bytes that are read, waiting or lost add up to those that it could see
+- each time that bytes vanish unseen, there's a new gap
+- with birth times, a renamed log has no gap if each deleted file had been seen to be left
+
+Without birth times, or in a log that's copied and truncated, files that begin alike can't always be
+told apart (see NOTES.md). There the test doesn't insist on a gap or an exact count for a file that
+may have been seen before it had anything of its own. It only tries short banners there. One that's
+written by itself is only tried with birth times and undisturbed surveys, and then just the lines
+after it are checked, which may end up late.
 
 The scripts in test/ run the built program on real files: 3,000 rotating logs and a flood with 32
-descriptors, deleted files, a stalled reader and restarts.
+descriptors, deleted files, a stalled reader and restarts. In test/holding.py, 300 equally busy logs
+share about 15 handles, and five of them keep no old file. Once their habits are known, those five
+mustn't lose a line, though they do without the handles.
 
 Measured by hand on ext4, it reads 10,000 logs of five files each in 2 s with 70 MB of memory, and
 one 1 GB log in under a second. Surveying those 50,000 files every second takes a sixth of a core.
