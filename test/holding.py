@@ -33,14 +33,25 @@ def play_round(folder, number):
         write(folder, label, f"after {number}")
 
 
+def start(folder, max_open):
+    """The lowest limit is refused now and then, when the runtime's threads start in another order."""
+    options = f"{folder} --max-open {max_open} --interval 20ms --account {folder}.tsv"
+    for _ in range(20):
+        follower = subprocess.Popen(
+            [os.environ["PROGRAM"], *options.split()],
+            stdout=subprocess.PIPE, stderr=open(f"{folder}.err", "w"), text=True,
+        )
+        while follower.poll() is None and not os.path.exists(f"{folder}.tsv"):
+            time.sleep(0.02)
+        if "too low" not in open(f"{folder}.err").read():
+            break
+    return follower
+
+
 def follow(folder, max_open):
     """Returns the lines that were missed once the habits were known, and the account."""
     make_logs(folder)
-    options = f"{folder} --max-open {max_open} --interval 20ms --account {folder}.tsv"
-    follower = subprocess.Popen(
-        [os.environ["PROGRAM"], *options.split()],
-        stdout=subprocess.PIPE, stderr=open(f"{folder}.err", "w"), text=True,
-    )
+    follower = start(folder, max_open)
     printed = set()
 
     def read_stream():
@@ -77,18 +88,18 @@ def follow(folder, max_open):
 
 
 def lowest_limit():
-    """It leaves at most two handles spare, since the count can vary by that much."""
+    """It leaves no handle spare."""
     command = [os.environ["PROGRAM"], ".", "--max-open", "1"]
     refusals = [subprocess.run(command, capture_output=True, text=True) for _ in range(30)]
-    return max(int(re.search(r"it takes (\d+)", each.stderr)[1]) for each in refusals)
+    return min(int(re.search(r"it takes (\d+)", each.stderr)[1]) for each in refusals)
 
 
 missed, account = follow("held", MAX_OPEN)
 assert not missed, sorted(missed)
 
-# With no handles to speak of, the same lines do get lost, and the account says whose.
+# With no handles, the same lines do get lost, and the account says whose.
 missed, account = follow("unheld", lowest_limit())
-assert len(missed) >= (len(BRIEF) - 2) * (ROUNDS - LEARNING_ROUNDS), len(missed)
+assert len(missed) == len(BRIEF) * (ROUNDS - LEARNING_ROUNDS), len(missed)
 for label in LABELS:
     losses = sum(loser == label for loser, _ in missed)
     gaps = int(account[label]["gaps"])

@@ -50,13 +50,31 @@ wait $follower || status=$?
 test $status = 143
 
 # With no handle to spare, nothing keeps a deleted file's inode from being reused.
-# The count can be two short, depending on how the runtime's threads start, so take the highest.
+# Now and then the count is two more, depending on how the runtime's threads start. That refuses the
+# lowest limit before anything is done, so such a run is tried again.
 least=$(for _ in $(seq 30); do "$PROGRAM" logs --max-open 1 2>&1 || true; done |
-  sed 's/.*it takes \([0-9]*\) to run.*/\1/' | sort -n | tail -1)
+  sed 's/.*it takes \([0-9]*\) to run.*/\1/' | sort -n | head -1)
+
+run_once_with_no_spare() {
+  for _ in $(seq 20); do
+    if "$PROGRAM" "$@" --once --max-open "$least" 2> err; then return; fi
+    grep -q 'too low' err
+  done
+  exit 1
+}
+
+has_begun() { [ -s out ] || grep -q 'too low' err; }
+
 rm logs/*
 echo ping > logs/a.log
-"$PROGRAM" logs --interval 20ms --max-open "$least" --account account.tsv > out &
-follower=$!
+for _ in $(seq 20); do
+  : > out
+  : > err
+  "$PROGRAM" logs --interval 20ms --max-open "$least" --account account.tsv > out 2> err &
+  follower=$!
+  wait_for has_begun
+  if [ -s out ]; then break; fi
+done
 wait_for has_printed ping
 
 # On ext4 the new file gets the old one's inode, and here it has the same bytes too.
@@ -69,11 +87,11 @@ wait_for has_printed ping ping
 # A later run finds its place in a file that was rotated while nothing was following it.
 mkdir resumed
 echo one > resumed/a.log
-"$PROGRAM" resumed --once --state state --max-open "$least" > out2
+run_once_with_no_spare resumed --state state > out2
 echo two >> resumed/a.log
 mv resumed/a.log resumed/a.log-20270109
 echo three > resumed/a.log
-"$PROGRAM" resumed --once --state state --max-open "$least" | cat >> out2
+run_once_with_no_spare resumed --state state | cat >> out2
 printf 'a\tone\na\ttwo\na\tthree\n' | cmp - out2
 
 # The stream can't be sent to one of the logs.
