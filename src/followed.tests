@@ -421,3 +421,23 @@ test "an old file that's restored isn't taken for a copy of an empty live file" 
   Folder.write("a.log.2", "one\n")
   expect log.catch_up() == "" and log.trail.unread(:late) == 4 and log.tally.gaps == 0
 }
+
+test "a copy that lacks the last line that was seen isn't printed again as a new file" {
+  Folder.has_birth_times = each(true, false)
+  first = each("one", "1".repeat(2000))
+  var log = log_a()
+  Folder.write("a.log", "{first}\n")
+  expect log.catch_up(4096) == first
+
+  // The folder was listed just before the copy was begun.
+  Folder.apply(:copy_file("a.log", "a.log-1"))
+  Folder.write("a.log", "two\n")
+  log.survey(["a.log"])
+  var stream = List<u8>()
+  _ = log.take_turn(edit stream, 4096)
+
+  Folder.apply(:truncate("a.log"))
+  Folder.write("a.log", "three\n")
+  expect log.catch_up(4096) == "three" and log.tally.gaps == 1
+  expect log.tally.lost_bytes == if stream == "a\ttwo\n" { 0 } else { 4 }
+}
