@@ -1,7 +1,8 @@
 // Rotation by copying a live file and then truncating it, as logrotate's copytruncate does. The
 // lines move to another inode, and for a while they're in both.
+import system { FileTime }
 import ./finder { Disturbed, Findings }
-import ./folder { Excerpt, Folder, Handle }
+import ./folder { Excerpt, Folder, Handle, opening_size }
 import ./mark { Mark }
 import ./trail { Finding, LogFile, Sighting }
 
@@ -100,8 +101,11 @@ fn follow_into_copy(file: LogFile, index: Size, edit findings: Findings) {
       break
     }
 
-    // An earlier copy with only a banner may have been noted in its place, so this is second best.
-    if file.seen.copy_mark is some(noted) and noted.recognizes(excerpt) { best = (place, seen) }
+    // An earlier copy with only a banner may pass for it by these, so they're second best.
+    is_noted = file.seen.copy_mark is some(noted) and noted.recognizes(excerpt)
+    if is_noted or (was_truncated and was_outgrown(newcomer, file.seen, excerpt)) {
+      best = (place, seen)
+    }
   }
 
   (place, seen) = best else return
@@ -113,6 +117,16 @@ fn follow_into_copy(file: LogFile, index: Size, edit findings: Findings) {
 
   findings.known[index] = :copied(seen)
   _ = findings.newcomers.remove(place)
+}
+
+// A copy may lack bytes that the live file's mark checks, if they were written after it. Then its
+// time tells it from a later file's copy, since it was made before the last write that was seen.
+fn was_outgrown(rotated: Sighting, live: Sighting, excerpt: Excerpt) -> Bool {
+  made = rotated.mark.born.map(born => FileTime.from_nanos(born)) else rotated.status.changed
+  0 < rotated.status.size < live.status.size
+    and may_be_younger(rotated, live)
+    and made <= live.status.changed
+    and (rotated.status.size < opening_size or live.mark.has_same_opening(excerpt))
 }
 
 // Until the live file is truncated, its copy is only noted on it.

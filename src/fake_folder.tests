@@ -95,7 +95,9 @@ fn FakeFolder.inode_of(edit self, name: Str) -> Int {
     while in_use.has(inode) { inode += 1 }
     @inodes[name] = inode
     origin = @begin(name)
-    @nodes[inode] = Node { origin, born: @step_count, changed: @change_time(), modified: @now }
+    changed = @change_time()
+    born = changed.to_nanos() else panic("it's before 2262")
+    @nodes[inode] = Node { origin, born, changed, modified: @now }
   }
 
   @inodes[name]

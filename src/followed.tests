@@ -438,6 +438,7 @@ test "a copy that lacks the last line that was seen isn't printed again as a new
 
   Folder.apply(:truncate("a.log"))
   Folder.write("a.log", "three\n")
+  log.survey(Folder.inodes.keys())  // It takes a listing more to settle on a short copy.
   expect log.catch_up(4096) == "three" and log.tally.gaps == 1
   expect log.tally.lost_bytes == if stream == "a\ttwo\n" { 0 } else { 4 }
 }
