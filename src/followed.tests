@@ -442,3 +442,19 @@ test "a copy that lacks the last line that was seen isn't printed again as a new
   expect log.catch_up(4096) == "three" and log.tally.gaps == 1
   expect log.tally.lost_bytes == if stream == "a\ttwo\n" { 0 } else { 4 }
 }
+
+test "a copy isn't printed again because the next rotation hid it from a listing" {
+  var log = log_a()
+  Folder.write("a.log", "one\n")
+  expect log.catch_up() == "one"
+
+  Folder.apply(:copy_file("a.log", "a.log.1"))
+  Folder.write("a.log", "two\n")
+  expect log.catch_up() == "two"
+
+  Folder.apply(:truncate("a.log"))
+  log.survey(["a.log", "a.log.1"])
+  Folder.apply(:rename("a.log.1", "a.log.2"))
+  log.survey(["a.log"])
+  expect log.catch_up() == ""
+}
