@@ -104,6 +104,12 @@ fn look_up(label: Str, listed: [Text], known: [LogFile]) -> List<Entry> {
     if not wanted.has(file.seen.name) { wanted.add(file.seen.name) }
   }
 
+  // A missing file's copy has no last name. So before that file is written off, the search goes on
+  // past the number that a rotation has just left empty.
+  if known.any(file => file.is_missing()) {
+    wanted.extend(wanted.filter_map(name => names.parse_as(label, name).next_name()))
+  }
+
   var ranked = wanted.map(name => (copy name, names.parse_as(label, name)))
   ranked.sort_with((a, b) => b.1.rank.is_older_than(a.1.rank))
 
