@@ -149,3 +149,16 @@ test "a file that becomes unreadable after the survey holds up its own log and n
   follower.survey()
   expect follower.next_text() == "a\tone\n" and follower.logs[0].problem is none
 }
+
+test "a stop counts what's lost with a deleted file, even if its log can't be surveyed" {
+  var follower = Follower.new(Settings { max_held: 1 })
+  Folder.write("a.log", "one\n")
+  follower.survey()
+  Folder.apply(:remove("a.log"))
+  follower.survey()
+
+  Folder.write("a.log", "two\n")
+  Folder.denied = ["a.log"]
+  follower.let_go()
+  expect follower.logs[0].tally.lost_bytes == 4
+}

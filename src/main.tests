@@ -1,6 +1,6 @@
 // These tests run the real main on a simulated machine.
 import server/scenarios {
-  CommandResult, read_file, run_command, set_disk_fault, start_command, wait, write_file,
+  CommandResult, main_host, read_file, run_command, set_disk_fault, start_command, wait, write_file,
 }
 
 with scenarios
@@ -132,5 +132,21 @@ test "a state that's in use or damaged is refused" {
     write_file("other/positions", "nonsense")
     refusal = run_command("logs --once --state other")
     expect refusal.exit_code == 1 and refusal.stderr.contains("is damaged") and refusal.stdout == ""
+  })
+}
+
+test "if the stream breaks, the last account has what's lost with the deleted files" {
+  with_logs(() => {
+    write_file("logs/c.log", "half a li")
+    process = start_command("logs --account account.tsv")
+    wait(2s)
+    main_host().run_function(() => io.remove("logs/c.log"))
+    wait(2s)
+    expect account_field("c", "held_files") == "1"
+
+    process.close_output()
+    write_file("logs/d.log", "nobody reads this\n")
+    expect process.wait_for_exit(1m) == 1
+    expect account_field("c", "lost_bytes") == "9" and account_field("c", "backlog_bytes") == "0"
   })
 }
