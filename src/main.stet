@@ -5,6 +5,7 @@ import cli
 import error
 import io
 import sockets
+import ./account
 import ./disk { LogFolder }
 import ./folder { Folder }
 import ./follower { Follower, Settings }
@@ -57,6 +58,10 @@ fn refuse_to_print_into(folder: Path) {
 }
 
 fn follow(options: Options) {
+  // However a run ends, what it held is let go, and then it gives an account.
+  claim after Service.new(_, _, _) returned _ { Follower.let_go called and account.summary called }
+  claim before account.summary(_) { Follower.let_go called }
+
   refuse_to_print_into(options.folder.path())
   max_held = limit.enforce(options.max_open)
   with Folder = LogFolder.open(options.folder.path(), max_held) {
