@@ -35,16 +35,12 @@ pub fn Follower.new(settings: Settings, take logs: List<FollowedLog> = []) -> Fo
 // Finds out what has been written, renamed and deleted.
 pub fn Follower.survey(edit self) {
   // Every log that has something to read is then waiting for a turn.
-  claim if succeeds {
-    @rota.is_waiting.size == @logs.size and every index, log in @logs {
-      @rota.is_waiting[index] == (log.trail.next_to_read() is not none)
-    }
+  claim @rota.is_waiting.size == @logs.size and every index, log in @logs {
+    @rota.is_waiting[index] == (log.trail.next_to_read() is not none)
   }
 
   // No log's news is left out of its totals.
-  claim if succeeds {
-    every log in @logs { log.news == News {} }
-  }
+  claim every log in @logs { log.news == News {} }
 
   // A held file with unread bytes is only let go if it's still under its name, or was rewritten.
   claim @logs.size >= old @logs.size and every index, log in old @logs {
@@ -57,20 +53,27 @@ pub fn Follower.survey(edit self) {
     }
   }
 
-  for index, listed in @list_by_log() { @logs[index].survey(listed) }
+  // If a listing fails, what has been learned so far is still accounted for.
+  var failure: io.Error? = none
+  {
+    for index, listed in @list_by_log() { @logs[index].survey(listed) }
 
-  // The further listings that a new or a missing file needs come at once, so they delay nothing.
-  for _ in 1..max_listings {
-    if not @logs.any(log => log.is_in_doubt()) { break }
-    for index, listed in @list_by_log() {
-      if @logs[index].is_in_doubt() { @logs[index].survey(listed) }
+    // The further listings that a new or a missing file needs come at once, so they delay nothing.
+    for _ in 1..max_listings {
+      if not @logs.any(log => log.is_in_doubt()) { break }
+      for index, listed in @list_by_log() {
+        if @logs[index].is_in_doubt() { @logs[index].survey(listed) }
+      }
     }
+  } catch error {
+    failure = error
   }
 
   now = Clock.now()
   for edit log in @logs { log.finish_survey(now) }
   holds.rearrange(edit @logs, @settings.max_held, @settings.interval, now)
   @rota.reset(@logs.map(log => log.wants_turn()))
+  if failure is some(error) { fail error }
 }
 
 // Lists the folder, and returns the names for each log. Logs that are new are added.
@@ -177,9 +180,6 @@ pub fn Follower.favor_deleted_files(edit self) {
 // Closes every file for good, and accounts for what's lost with them.
 pub fn Follower.let_go(edit self) {
   @settings.max_held = 0
-  for edit log in @logs {
-    for edit file in log.trail.files { file.handle = none }
-  }
-
+  for edit log in @logs { log.trail.let_go(edit log.news) }
   @survey()
 }

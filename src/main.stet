@@ -43,8 +43,9 @@ Options is cli.Cli {
 type MaxOpen = Int where 1 <= it <= 1 << 30
 type Interval = Duration where it >= 1ms, "has to be at least 1ms"
 
-// How long a stop may take, as when nobody is reading the stream, before the process is killed.
-const stop_grace = 10s
+// How long a stop may take before the process is killed. Its reading and its two waits for a slow
+// reader come to less.
+const stop_grace = 20s
 
 // The follower would read its own output back, until the disk was full.
 fn refuse_to_print_into(folder: Path) {
@@ -74,8 +75,7 @@ fn follow(options: Options) {
     settings = Settings { max_held, interval: options.interval }
     follower = Follower.new(settings, state_folder?.load() else [])
     var service = Service.new(follower, options.account?.path(), state_folder)
-    if options.once { service.run_once() } else { service.run() }
-    service.finish()
+    service.run(options.once)
   }
 }
 

@@ -8,10 +8,13 @@ import ./state { StateFolder }
 // How long a stop may spend on reading deleted files.
 const last_reading_time = 3s
 
+// How long a stop waits for a write. `as_cleanup` gives the same to one that was under way.
+const last_write_time = 5s
+
 // After a crash, this much of the stream may be printed again.
 const state_interval = 10s
 
-type Saving = account | state
+type Chore = survey | save_account | save_state
 
 pub type Service {
   follower: Follower,
@@ -19,7 +22,7 @@ pub type Service {
   state_folder: StateFolder?,
   next_survey: MonotonicTime,
   state_due: MonotonicTime? = none,  // none while the saved state has all that has been printed
-  failing: Set<Saving> = Set(),
+  failing: Set<Chore> = Set(),
 }
 
 pub fn Service.new(
@@ -30,14 +33,26 @@ pub fn Service.new(
   Service { follower, account_file, state_folder, next_survey: Clock.monotonic() }
 }
 
-// Prints what the logs have now.
-pub fn Service.run_once(edit self) {
+// Prints the stream until the task is canceled, or just what's there now, and gives a last account.
+pub fn Service.run(edit self, is_once: Bool) { @finish(stream_error: @print_stream(is_once)) }
+
+fn Service.print_stream(edit self, is_once: Bool) -> io.Error? {
+  {
+    if is_once { @print_present_lines() } else { @follow() }
+    @print_deleted_files()
+  } catch error {
+    return error
+  }
+
+  none
+}
+
+fn Service.print_present_lines(edit self) {
   @survey()
   while tasks.yield_now() and @print_some() {}
 }
 
-// Follows the logs until the task is canceled.
-pub fn Service.run(edit self) {
+fn Service.follow(edit self) {
   while tasks.yield_now() {
     if Clock.monotonic() >= @next_survey { @survey() }
     if not @print_some() { _ = tasks.sleep(@time_to_survey()) }
@@ -45,9 +60,19 @@ pub fn Service.run(edit self) {
     // No write is under way here, so the positions aren't ahead of the stream.
     if @state_due is some(due) and Clock.monotonic() >= due {
       @state_due = Clock.monotonic() + state_interval
-      tasks.uncanceled(forever, () => @save_or_warn(:state))
-      if not @failing.has(:state) { @state_due = none }
+      @do_or_warn(:save_state)
+      if not @failing.has(:save_state) { @state_due = none }
     }
+  }
+}
+
+// A deleted file that's held vanishes with the process, so this reads what it can of those.
+fn Service.print_deleted_files(edit self) {
+  deadline = Clock.monotonic() + last_reading_time
+  @do_or_warn(:survey)
+  loop {
+    @follower.favor_deleted_files()
+    if Clock.monotonic() >= deadline or not @print_some() { break }
   }
 }
 
@@ -55,73 +80,75 @@ fn Service.time_to_survey(self) -> Duration { @next_survey - Clock.monotonic() }
 
 // The interval starts when the survey ends, so that a slow one still leaves time for reading.
 fn Service.survey(edit self) {
-  tasks.uncanceled(forever, () => {
-    @follower.survey()
-    @save_or_warn(:account)
-  })
-
+  @do_or_warn(:survey)
+  @do_or_warn(:save_account)
   @next_survey = Clock.monotonic() + @follower.settings.interval
 }
 
 // Returns false if there was nothing to print.
 fn Service.print_some(edit self) -> Bool {
-  stream = @follower.next_lines()
+  stream = tasks.uncanceled(forever, () => @follower.next_lines())
   if stream.is_empty() { return false }
 
   // A slow reader is just when files are most at risk, so the surveys go on during the write.
-  (survey_error, write_error) = tasks.race(() => @keep_surveying(), () => write(stream))
-  if (write_error else survey_error) is some(error) { fail error }
+  (_, write_error) = tasks.race(() => @keep_surveying(), () => write(stream))
+  if write_error is some(error) { fail error }
   @state_due = @state_due else (Clock.monotonic() + state_interval)
   true
 }
 
-fn Service.keep_surveying(edit self) -> io.Error? {
-  while tasks.sleep(@time_to_survey()) is :woke {
-    @survey() catch error { return error }
+fn Service.keep_surveying(edit self) {
+  while tasks.sleep(@time_to_survey()) is :woke { @survey() }
+}
+
+// The lines have been taken from their logs already, so a stop waits for them. But it can't wait
+// until it's killed, or there'd be no last account.
+fn write(stream: [u8]) -> io.Error? {
+  {
+    if tasks.is_canceled() {
+      tasks.uncanceled(last_write_time, () => io.write_stdout(stream))
+    } else {
+      as_cleanup(() => io.write_stdout(stream))
+    }
+  } catch error {
+    return error
   }
 
   none
 }
 
-// The lines have been taken from their logs already, so a stop has to wait for them.
-fn write(stream: [u8]) -> io.Error? {
-  tasks.uncanceled(forever, () => io.write_stdout(stream)) catch error { return error }
-  none
-}
-
-// A full disk shouldn't stop the stream, which may be all that saves the lines.
-fn Service.save_or_warn(edit self, what: Saving) {
-  @save(what) catch error {
-    if @failing.add(what) { Log.line("manylogs: {error}") }
+// A full disk or a failed listing shouldn't stop the stream, which may be all that saves the lines.
+fn Service.do_or_warn(edit self, chore: Chore) {
+  @do_chore(chore) catch error {
+    if @failing.add(chore) { Log.line("manylogs: {error}") }
     return
   }
 
-  _ = @failing.swap_remove(what)
+  _ = @failing.swap_remove(chore)
 }
 
-fn Service.save(self, what: Saving) {
-  match what {
-    :account => if @account_file is some(path) {
+fn Service.do_chore(edit self, chore: Chore) {
+  tasks.uncanceled(forever, () => match chore {
+    :survey => @follower.survey()
+    :save_account => if @account_file is some(path) {
       io.save(path, account.as_table(@follower.logs), durable: false)
     }
-    :state => if @state_folder is some(folder) { folder.save(@follower.logs) }
-  }
+    :save_state => if @state_folder is some(folder) { folder.save(@follower.logs) }
+  })
 }
 
-// A deleted file that's held vanishes with the process. So this reads what it can of those, and
-// gives a final account in which the rest is lost.
-pub fn Service.finish(edit self) {
-  tasks.uncanceled(forever, () => {
-    deadline = Clock.monotonic() + last_reading_time
-    @follower.survey()
-    loop {
-      @follower.favor_deleted_files()
-      if Clock.monotonic() >= deadline or not @print_some() { break }
-    }
+// Lets go of the files, and gives an account in which the rest of the deleted ones is lost. It
+// takes each step whatever has failed, and then fails with the first error.
+fn Service.finish(edit self, take stream_error: io.Error?) {
+  // After a failed write, the positions are ahead of the stream.
+  can_save_state = stream_error is none
+  var failure = stream_error
+  tasks.uncanceled(forever, () => @follower.let_go()) catch error { failure = failure else error }
+  io.print_error("manylogs: {account.summary(@follower.logs)}")
+  if can_save_state {
+    @do_chore(:save_state) catch error { failure = failure else error }
+  }
 
-    @follower.let_go()
-    io.print_error("manylogs: {account.summary(@follower.logs)}")
-    @save(:state)
-    @save(:account)
-  })
+  @do_chore(:save_account) catch error { failure = failure else error }
+  if failure is some(error) { fail error }
 }

@@ -382,6 +382,15 @@ fn Trail.write_off_gone_files(edit self, edit news: News) {
   }
 }
 
+// Gives up the handles, and with them the files that are known to have been deleted.
+pub fn Trail.let_go(edit self, edit news: News) {
+  claim every file in @files { file.handle is none and file.misses < 2 }
+  claim unread_in(@files) + news.lost_bytes == unread_in(old @files) + old news.lost_bytes
+
+  for edit file in @files { file.handle = none }
+  @write_off_gone_files(edit news)
+}
+
 // A new file that's still empty shows nothing, since the writer may not have switched to it yet.
 fn Trail.note_complete_files(edit self, edit news: News) {
   claim news == News { ..old news, rotations: news.rotations }
