@@ -162,3 +162,35 @@ test "a stop counts what's lost with a deleted file, even if its log can't be su
   follower.let_go()
   expect follower.logs[0].tally.lost_bytes == 4
 }
+
+test "a new log that gets a deleted file's inode is printed after one survey" {
+  Folder.has_birth_times = each(true, false)
+  var follower = Follower.new(Settings {})
+  for name in ["a.log.1", "a.log"] { Folder.write(name, "{name}\n") }
+  follower.survey()
+  _ = follower.next_text()
+
+  Folder.apply(:remove("a.log.1"))
+  Folder.write("b.log", "hello, world\n")
+  if each(false, true) {
+    Folder.write("a.log", "more\n")
+    Folder.denied = ["a.log"]
+  }
+
+  follower.survey()
+  expect Folder.inodes["b.log"] == 1 and follower.next_text() == "b\thello, world\n"
+}
+
+test "an unreadable file that gets a deleted file's inode doesn't hold up that file's log" {
+  var follower = Follower.new(Settings {})
+  for name in ["a.log.1", "a.log"] { Folder.write(name, "{name}\n") }
+  follower.survey()
+  _ = follower.next_text()
+
+  Folder.apply(:remove("a.log.1"))
+  Folder.denied = [each("b.log", "secret")]
+  Folder.write(Folder.denied[0], "hello\n")
+  Folder.write("a.log", "more\n")
+  follower.survey()
+  expect follower.next_text() == "a\tmore\n"
+}
