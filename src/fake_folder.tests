@@ -138,6 +138,8 @@ pub fn FakeFolder.truth(self, name: Str, handles: [Handle]) -> Truth {
   }
 }
 
+pub fn FakeFolder.origin_of(self, name: Str) -> Origin { @nodes[@inodes[name]].origin }
+
 fn FakeFolder.origins_of(self, inodes: [Int], name: Str) -> Set<Origin> {
   Set.of(inodes.map(inode => copy @nodes[inode].origin).filter(origin => origin.name == name))
 }
