@@ -148,6 +148,18 @@ fn Entry.is_still(self, later: Entry) -> Bool {
     or (@rank is :live and later.rank is :live and @status.identity == later.status.identity)
 }
 
+// Returns whether a name that isn't one of its log's leads to this file, and not just to its inode.
+pub fn is_found_at(file: LogFile, name: Str, status: Status) -> Bool {
+  if status.identity != file.seen.mark.identity { return false }
+  if file.handle is not none or (name == file.seen.name and status == file.seen.status) {
+    return true
+  }
+
+  mark = file.seen.mark
+  excerpt = Folder.excerpt(name, mark.excerpt_start(), mark.position) else return false
+  file.recognizes(excerpt, :stray)
+}
+
 // Returns none if the entry only has the file's identity, and is another file.
 fn recognize(file: LogFile, entry: Entry) -> Sighting? {
   is_untouched = entry.name == file.seen.name and entry.status == file.seen.status

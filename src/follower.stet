@@ -92,11 +92,10 @@ fn Follower.list_by_log(edit self) -> List<List<Text>> {
 
   if unfamiliar.is_empty() { return by_log }
 
-  // A name that has a known file's identity is offered to that file's log, whatever it says. If the
-  // inode has only been reused, that log writes its file off, and a later listing gets past here.
+  // A known file stays with its log, whatever its name says.
   owners = @owners()
   for name in take unfamiliar {
-    index = owner_of(name, owners) else @index_of((names.parse(name) else continue).label)
+    index = @owner_of(name, owners) else @index_of((names.parse(name) else continue).label)
     by_log.grow_to(@logs.size, [])
     by_log[index].push(name)
   }
@@ -104,19 +103,28 @@ fn Follower.list_by_log(edit self) -> List<List<Text>> {
   by_log
 }
 
-fn Follower.owners(self) -> Map<Identity, Size> {
-  var owners = Map<Identity, Size>()
-  for index, log in @logs {
-    for file in log.trail.files { owners[file.seen.mark.identity] = index }
+// Returns the indexes of each log and file that's known with an identity. There can be several,
+// since a deleted file is known until it's written off.
+fn Follower.owners(self) -> Map<Identity, List<(Size, Size)>> {
+  var owners = Map<Identity, List<(Size, Size)>>()
+  for log_index, log in @logs {
+    for file_index, file in log.trail.files {
+      owners.get_or_insert(file.seen.mark.identity, []).push((log_index, file_index))
+    }
   }
 
   owners
 }
 
-// If the name can't be looked up, and is a log's, that log's own survey reports it.
-fn owner_of(name: Str, owners: Map<Identity, Size>) -> Size? {
+// If the file can't be read, and its name is a log's, that log's own survey reports it.
+fn Follower.owner_of(self, name: Str, owners: Map<Identity, List<(Size, Size)>>) -> Size? {
   status = try (Folder.status(name) catch _ { none })
-  copy try owners.get(status.identity)
+  for (log_index, file_index) in try owners.get(status.identity) {
+    file = @logs[log_index].trail.files[file_index]
+    if finder.is_found_at(file, name, status) catch _ { false } { return log_index }
+  }
+
+  none
 }
 
 fn Follower.index_of(edit self, label: Str) -> Size {
