@@ -194,3 +194,22 @@ test "an unreadable file that gets a deleted file's inode doesn't hold up that f
   follower.survey()
   expect follower.next_text() == "a\tmore\n"
 }
+
+test "a file that's renamed to another log's name stays its scooter's" {
+  var follower = Follower.new(Settings { max_held: each(0, 4) })
+  Folder.write("a.1.log", "old\n")
+  Folder.write("a.log", "one\n")
+  follower.survey()
+  expect follower.next_text() == "a.1\told\na\tone\n"
+
+  // This is how logrotate rotates with its option `extension .log`.
+  Folder.write("a.log", "two\n")
+  for (from, to) in [("a.1.log", "a.2.log"), ("a.log", "a.1.log")] {
+    Folder.apply(:rename(from, to))
+  }
+
+  Folder.write("a.log", "three\n")
+  follower.survey()
+  expect follower.next_text() == "a\ttwo\na\tthree\n"
+  expect follower.logs.all(log => log.tally.gaps == 0)
+}
