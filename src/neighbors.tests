@@ -15,7 +15,7 @@ table Name | file: Str {
   locked   | "locked.log"
 }
 
-type Event = write(Name) | remove(Name)
+type Event = write(Name) | remove(Name) | rename(Name, Name)
 type MaxHeld = Int where 0 <= it <= 2
 
 // Adds a row for each line of each file that can be read. A file belongs to the log that it was
@@ -44,6 +44,11 @@ test "one survey finds every line that can be read, and it's printed once, under
       match event {
         :write(name) => Folder.write(name.file, "line {Folder.step_count}\n")
         :remove(name) => Folder.apply(:remove(name.file))
+        // A file can't be traced to a name where it's unreadable, or to another log's without a
+        // birth time.
+        :rename(from, to) => if has_birth_times and to is not :locked {
+          Folder.apply(:rename(from.file, to.file))
+        }
       }
     }
 
@@ -51,6 +56,7 @@ test "one survey finds every line that can be read, and it's printed once, under
     follower.survey()
     stream = follower.next_lines().utf8_lossy()
     for row in stream.lines() { expect printed.add(row) }
+    expect Set.of(printed.map(row => copy row.cut('\t').1 else "")).size == printed.size
     expect owed.difference(printed).keys() == []
   }
 }
