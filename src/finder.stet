@@ -9,7 +9,8 @@ pub data Disturbed {}
 
 // - `known`: what became of each known file.
 // - `newcomers`: the other files, from the oldest.
-pub data Findings { known: List<Finding>, newcomers: List<Sighting> }
+// - `lent_names`: where the files of other logs are, once they've been taken out of the newcomers.
+pub data Findings { known: List<Finding>, newcomers: List<Sighting>, lent_names: List<Text> = [] }
 
 data Entry { name: Text, rank: Rank, status: Status }
 

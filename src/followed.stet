@@ -6,6 +6,7 @@ import ./finder
 import ./folder { Handle }
 import ./habits { Habits }
 import ./lines
+import ./mark { Birth }
 import ./trail { LogFile, News, Sighting, Trail }
 
 // A log that's rotated during this many searches in a row is left for the next listing.
@@ -49,8 +50,9 @@ pub spec fn was_rewritten(handle: Handle) -> Bool {
   finder.was_seen_rewritten(handle) or copies.was_seen_refilled(handle)
 }
 
-// Brings the trail up to date. `listed` are this log's names in a new listing of the folder.
-pub fn FollowedLog.survey(edit self, listed: [Text]) {
+// Brings the trail up to date. `listed` are this log's names in a new listing of the folder, and
+// `taken` are the files that any log knows.
+pub fn FollowedLog.survey(edit self, listed: [Text], taken: Set<Birth> = Set()) {
   // Each byte that was waiting still is, or has been counted as lost.
   claim if trail.are_read_within_sizes(old @trail.files) {
     trail.are_read_within_sizes(@trail.files)
@@ -66,7 +68,7 @@ pub fn FollowedLog.survey(edit self, listed: [Text]) {
   }
 
   for _ in 0..max_searches {
-    findings = @search(listed) catch e {
+    findings = @search(listed, taken) catch e {
       match e {
         finder.Disturbed(_) => continue
         io.Error(error) => return @note_problem(error)
@@ -74,15 +76,26 @@ pub fn FollowedLog.survey(edit self, listed: [Text]) {
     }
 
     @problem = none
+    @news.lent_names = findings.lent_names
     @trail.update(findings.known, findings.newcomers, edit @news)
     return
   }
 }
 
-fn FollowedLog.search(self, listed: [Text]) -> finder.Findings {
+fn FollowedLog.search(self, listed: [Text], taken: Set<Birth>) -> finder.Findings {
   var findings = finder.find_files(@label, listed, @trail.files)
+  findings.lent_names =
+    findings.newcomers.filter(seen => @is_anothers(seen, taken)).map(seen => copy seen.name)
+  findings.newcomers.retain(seen => not @is_anothers(seen, taken))
   copies.sort_out(@trail.files, edit findings)
   findings
+}
+
+// A newcomer may be one of this log's own files, which has been truncated.
+fn FollowedLog.is_anothers(self, newcomer: Sighting, taken: Set<Birth>) -> Bool {
+  newcomer.mark.birth() is some(birth)
+    and taken.has(birth)
+    and not @trail.files.any(file => file.seen.mark.has_same_inode(newcomer.mark))
 }
 
 // Accounts for what the survey's listings have shown, and learns from it.

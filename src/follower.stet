@@ -4,6 +4,7 @@ import ./finder
 import ./folder { Folder, Handle, Identity }
 import ./followed { FollowedLog }
 import ./holds
+import ./mark { Birth }
 import ./names
 import ./rota { Rota }
 import ./trail { News }
@@ -54,26 +55,39 @@ pub fn Follower.survey(edit self) {
   }
 
   // If a listing fails, what has been learned so far is still accounted for.
-  var failure: io.Error? = none
-  {
-    for index, listed in @list_by_log() { @logs[index].survey(listed) }
-
-    // The further listings that a new or a missing file needs come at once, so they delay nothing.
-    for _ in 1..max_listings {
-      if not @logs.any(log => log.is_in_doubt()) { break }
-      for index, listed in @list_by_log() {
-        if @logs[index].is_in_doubt() { @logs[index].survey(listed) }
-      }
-    }
-  } catch error {
-    failure = error
-  }
-
+  failure = @take_listings()
   now = Clock.now()
   for edit log in @logs { log.finish_survey(now) }
   holds.rearrange(edit @logs, @settings.max_held, @settings.interval, now)
   @rota.reset(@logs.map(log => log.wants_turn()))
   if failure is some(error) { fail error }
+}
+
+fn Follower.take_listings(edit self) -> io.Error? {
+  claim @logs.size >= old @logs.size and every index, log in old @logs {
+    every handle: Handle {
+      if log.holds_unread_bytes(handle) {
+        @logs[index].holds_unread_bytes(handle) or followed.was_rewritten(handle)
+      }
+    }
+  }
+
+  taken = @births()
+
+  // The further listings that a new or a missing file needs come at once, so they delay nothing.
+  for count in 0..max_listings {
+    if count > 0 and not @logs.any(log => log.is_in_doubt()) { break }
+    by_log = @list_by_log() catch error { return error }
+    for index, listed in by_log {
+      if count == 0 or @logs[index].is_in_doubt() { @logs[index].survey(listed, taken) }
+    }
+  }
+
+  none
+}
+
+fn Follower.births(self) -> Set<Birth> {
+  Set.of(@logs.flat_map(log => log.trail.files.filter_map(file => file.seen.mark.birth())))
 }
 
 // Lists the folder, and returns the names for each log. Logs that are new are added.
@@ -90,6 +104,7 @@ fn Follower.list_by_log(edit self) -> List<List<Text>> {
     }
   }
 
+  for log in @logs { unfamiliar.extend(log.news.lent_names) }
   if unfamiliar.is_empty() { return by_log }
 
   // A known file stays with its log, whatever its name says.

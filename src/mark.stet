@@ -112,6 +112,11 @@ pub fn Mark.has_same_inode(self, other: Mark) -> Bool {
   other.identity == @identity and other.born == @born
 }
 
+// With its birth time, an identity is never reused.
+pub data Birth { identity: Identity, born: Int }
+
+pub fn Mark.birth(self) -> Birth? { Birth { identity: @identity, born: try @born } }
+
 pub fn Mark.has_same_opening(self, excerpt: Excerpt) -> Bool { @opening.begins(excerpt.opening) }
 
 pub fn Mark.has_same_bytes(self, excerpt: Excerpt) -> Bool {

@@ -168,6 +168,7 @@ pub data News {
   rotations: List<Rotation> = [],
   lost_bytes: Int = 0,  // bytes that were seen, and vanished unread
   gap: Gap? = none,
+  lent_names: List<Text> = [],  // names of this log's that lead to another log's files
 }
 
 // The files are in order, from the oldest.
