@@ -72,12 +72,11 @@ fn Follower.take_listings(edit self) -> io.Error? {
     }
   }
 
-  taken = @births()
-
   // The further listings that a new or a missing file needs come at once, so they delay nothing.
   for count in 0..max_listings {
     if count > 0 and not @logs.any(log => log.is_in_doubt()) { break }
     by_log = @list_by_log() catch error { return error }
+    taken = @births()
     for index, listed in by_log {
       if count == 0 or @logs[index].is_in_doubt() { @logs[index].survey(listed, taken) }
     }

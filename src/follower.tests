@@ -1,7 +1,7 @@
 import system { FakeLog }
 import tasks
 import ./account
-import ./fake_folder { FakeFolder }
+import ./fake_folder { FakeFolder, Step }
 
 with Folder = FakeFolder {}, Log = FakeLog.new()
 
@@ -212,4 +212,21 @@ test "a file that's renamed to another log's name stays its scooter's" {
   follower.survey()
   expect follower.next_text() == "a\ttwo\na\tthree\n"
   expect follower.logs.all(log => log.tally.gaps == 0)
+}
+
+test "a truncated file isn't taken for another log's once its own has moved on to the copy" {
+  var follower = Follower.new(Settings {})
+  for name in ["a.log.1", "a.log"] { Folder.write(name, "") }
+  Folder.write("a.log", "one\n")
+  follower.survey()
+  expect follower.next_text() == "a\tone\n"
+
+  // The empty file's going keeps the live one from being met until the second listing.
+  for step in [:copy_file("a.log", "a.log.0"), :remove("a.log.1"), Step.truncate("a.log")] {
+    Folder.apply(step)
+  }
+
+  Folder.write("a.log", "two\n")
+  follower.survey()
+  expect follower.next_text() == "a\ttwo\n"
 }
