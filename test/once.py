@@ -23,6 +23,24 @@ def copy_and_truncate(count):
     write(10)
 
 
+def rotate_to_stamp(count):
+    os.rename("logs/a.log", f"logs/a.log-{count}")
+    write(10)
+
+
+def rotate_to_number(count):
+    for n in range(count // 10_000 - 1, 0, -1):
+        os.rename(f"logs/a.log.{n}", f"logs/a.log.{n + 1}")
+    os.rename("logs/a.log", "logs/a.log.1")
+    write(10)
+
+
+def rename_out_of_pattern(count):
+    if count == 10_000:
+        os.rename("logs/a.log", "logs/a.old")
+    write(10)
+
+
 def check(change, interval):
     global written
     os.chdir(tempfile.mkdtemp(dir=top))
@@ -45,5 +63,8 @@ def check(change, interval):
 
 
 top = os.getcwd()
-check(outpace_the_reader, "5ms")
-check(copy_and_truncate, "1h")
+for change in [
+    outpace_the_reader, copy_and_truncate, rotate_to_stamp, rotate_to_number, rename_out_of_pattern
+]:
+    for interval in ["5ms", "1h"]:
+        check(change, interval)
