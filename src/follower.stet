@@ -194,6 +194,14 @@ pub fn Follower.next_lines(edit self) -> List<u8> {
   stream
 }
 
+// Returns whether any log has read fewer bytes than its goal, and may have more that it can read.
+pub fn Follower.can_read_toward(self, goals: [Int]) -> Bool {
+  any index, goal in goals {
+    log = @logs[index]
+    log.tally.read_bytes < goal and log.problem is none and (log.wants_turn() or log.is_in_doubt())
+  }
+}
+
 // Until the next survey, only logs that have unread bytes in a deleted file get turns.
 pub fn Follower.favor_deleted_files(edit self) {
   @rota.reset(@logs.map(log => log.trail.files.any(file => file.is_pinned() and file.unread() > 0)))

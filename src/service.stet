@@ -11,6 +11,9 @@ const last_reading_time = 3s
 // How long a stop waits for a write. `as_cleanup` gives the same to one that was under way.
 const last_write_time = 5s
 
+// How many surveys in a row `--once` spends on finding a file that has moved since the last.
+const max_searches = 3
+
 // After a crash, this much of the stream may be printed again.
 const state_interval = 10s
 
@@ -47,9 +50,23 @@ fn Service.print_stream(edit self, is_once: Bool) -> io.Error? {
   none
 }
 
+// Later surveys go on finding more, so this stops when each log has had what the first one found.
 fn Service.print_present_lines(edit self) {
-  @survey()
-  while tasks.yield_now() and @print_some() {}
+  @do_chore(:survey)
+  @finish_survey()
+  goals = @follower.logs.map(log => log.tally.read_bytes + log.trail.unread(:generation))
+
+  var searches = 0
+  while tasks.yield_now() and @follower.can_read_toward(goals) {
+    if @print_some() {
+      searches = 0
+    } else if searches < max_searches {
+      searches += 1
+      @survey()
+    } else {
+      return
+    }
+  }
 }
 
 fn Service.follow(edit self) {
@@ -78,9 +95,13 @@ fn Service.print_deleted_files(edit self) {
 
 fn Service.time_to_survey(self) -> Duration { @next_survey - Clock.monotonic() }
 
-// The interval starts when the survey ends, so that a slow one still leaves time for reading.
 fn Service.survey(edit self) {
   @do_or_warn(:survey)
+  @finish_survey()
+}
+
+// The interval starts when the survey ends, so that a slow one still leaves time for reading.
+fn Service.finish_survey(edit self) {
   @do_or_warn(:save_account)
   @next_survey = Clock.monotonic() + @follower.settings.interval
 }
