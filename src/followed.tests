@@ -458,3 +458,14 @@ test "a copy isn't printed again because the next rotation hid it from a listing
   log.survey(["a.log"])
   expect log.catch_up() == ""
 }
+
+test "a second writer's line doesn't come between the pieces of a long one" {
+  var log = log_a()
+  Folder.write("a.log.1", "old\n")
+  Folder.write("a.log", "long li")
+  expect log.catch_up(turn_size: 4) == "old a+\tlong"
+
+  Folder.write("a.log.1", "hi\n")
+  Folder.write("a.log", "ne\n")
+  expect log.catch_up(turn_size: 4) == "a+\t lin e hi"
+}
