@@ -469,3 +469,42 @@ test "a second writer's line doesn't come between the pieces of a long one" {
   Folder.write("a.log", "ne\n")
   expect log.catch_up(turn_size: 4) == "a+\t lin e hi"
 }
+
+type Generation = Int where 0 <= it <= 2
+type Length = Int where 0 <= it <= 12
+type Act = write(Generation, Length) | remove_middle_file | survey | turn
+
+test "whichever of its files are written to, a log's pieces join up into lines that were written" (
+  acts: List<Act>,
+) {
+  names = ["a.log", "a.log.1", "a.log.2"]
+  var log = log_a(), stream = List<u8>(), written = List<Text>()
+  for name in names { Folder.write(name, "") }
+  for act in acts {
+    match act {
+      :write(generation, length) => if Folder.inodes.has(names[generation]) {
+        line = "<{written.size}{".".repeat(length)}>"
+        Folder.write(names[generation], "{line}\n")
+        written.push(line)
+      }
+      :remove_middle_file => Folder.apply(:remove("a.log.1"))
+      :survey => log.survey_twice()
+      :turn => _ = log.take_turn(edit stream, 4)
+    }
+  }
+
+  log.survey_twice()
+  while log.take_turn(edit stream, 4) {}
+  expect log.trail.unread(:generation) == 0
+
+  var pieces = ""
+  for row in stream.utf8_lossy().lines() {
+    pieces.add(row.trim_prefix("a+\t").trim_prefix("a\t"))
+    if row.starts_with("a+") { continue }
+
+    // A line whose rest was lost ends with an empty piece.
+    line = replace(edit pieces, "")
+    is_cut = row == "a\t" and log.tally.lost_bytes > 0 and not line.is_empty()
+    expect written.has(line) or (is_cut and written.any(whole => whole.starts_with(line)))
+  }
+}
