@@ -176,6 +176,7 @@ spec fn is_read_further(before: LogFile, after: LogFile, count: Int) -> Bool {
     ..before,
     seen: Sighting { ..before.seen, mark: after.seen.mark },
     stalled_at: after.stalled_at,
+    is_mid_line: after.is_mid_line,
   }
     and after.seen.mark.has_same_inode(before.seen.mark)
     and after.seen.mark.position == before.seen.mark.position + count
@@ -189,14 +190,14 @@ spec fn has_found(file: LogFile, contents: [u8]) -> Bool {
     and excerpt.shows(contents, file.seen.mark.excerpt_start())
 }
 
-// The rows for a file's bytes from its position to `end`. If a long line's rest was lost with the
-// file before, they begin by ending it.
+// The rows for a file's bytes from its position to `end`. If a long line's rest was lost with
+// another file, they begin by ending it.
 spec fn FollowedLog.rows_for(self, label: [u8], file: LogFile, contents: [u8], end: Int) -> [u8] {
   start = file.seen.mark.position
   if not (start < end <= contents.size) { return [] }
   rows =
     lines.labeled(label, contents[start..end], file.is_complete and end == file.seen.status.size)
-  if @is_mid_line and start == 0 { label + "\t\n" + rows } else { rows }
+  if @is_mid_line and not file.is_mid_line { label + "\t\n" + rows } else { rows }
 }
 
 // Adds the log's next lines to the stream, reading at most `turn_size` bytes. Returns whether it
@@ -253,6 +254,16 @@ pub fn FollowedLog.take_turn(edit self, edit stream: List<u8>, turn_size: Size) 
     }
   }
 
+  // The file that a piece came from is noted, so that it's the one to finish the line.
+  claim if next is some(index) {
+    @trail.files[index].is_mid_line
+      == if @tally.read_bytes > old @tally.read_bytes {
+        @is_mid_line
+      } else {
+        files[index].is_mid_line
+      }
+  }
+
   // It makes progress, unless half a line is all that's left. Only then does the file wait to grow.
   claim every contents: List<u8> {
     if next is some(index) and has_found(files[index], contents) and turn_size > 0 {
@@ -291,10 +302,11 @@ pub fn FollowedLog.take_turn(edit self, edit stream: List<u8>, turn_size: Size) 
 
   chunk = file.seen.mark.unread_in(excerpt)
   count = lines.printable_size(chunk, ending)
-  @add_lines(edit stream, chunk[..count], ending, is_new_file: file.seen.mark.position == 0)
+  @add_lines(edit stream, chunk[..count], ending, is_new_line: not file.is_mid_line)
 
   edit read = @trail.files[index]
   read.seen.mark.advance(excerpt, count)
+  if count > 0 { read.is_mid_line = @is_mid_line }
   if ending is :for_now { read.stalled_at = size }
   @tally.read_bytes += count
   @wants_turn()
@@ -305,13 +317,13 @@ fn FollowedLog.add_lines(
   edit stream: List<u8>,
   text: [u8],
   ending: lines.Ending,
-  is_new_file: Bool,
+  is_new_line: Bool,
 ) {
   last_byte = text.last() else return
   label = lines.escape_label(@label)
 
   // The rest of a long line was lost with its file, and the next line mustn't be taken for it.
-  if @is_mid_line and is_new_file { lines.add_labeled(edit stream, label, "\n", ending) }
+  if @is_mid_line and is_new_line { lines.add_labeled(edit stream, label, "\n", ending) }
   lines.add_labeled(edit stream, label, text, ending)
   @is_mid_line = last_byte != '\n' and ending is not :final
 }

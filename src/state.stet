@@ -6,7 +6,26 @@ import ./followed { FollowedLog }
 
 data Saved { logs: List<FollowedLog> }
 
-Saved is Bytes { is_saved = true }
+Saved is Bytes {
+  is_saved = true
+  version = 2
+
+  // Version 1 didn't say which file a log's unfinished line was in.
+  fn upgrade(take old: SavedV1) -> Saved {
+    var logs = take old.logs
+    for edit log in logs {
+      begun = log.trail.files.find_last_where(file => file.seen.mark.position > 0) else continue
+      edit file = log.trail.files[begun]
+      file.is_mid_line = log.is_mid_line and file.seen.mark.position < file.seen.status.size
+    }
+
+    Saved { logs }
+  }
+}
+
+data SavedV1 { logs: List<FollowedLog> }
+
+SavedV1 is Bytes
 
 pub type StateFolder { file: Path, lock: io.Lock }
 

@@ -52,6 +52,7 @@ pub data LogFile {
   is_complete: Bool = false,  // whether its size was seen after the writer had left it
   is_linked: Bool = false,    // whether the file that came next is known for sure
   stalled_at: Size = 0,       // a size at which only half a line was left to read
+  is_mid_line: Bool = false,  // whether the last thing printed from it was a piece of a long line
 }
 
 pub LogFile is Bytes { skip handle }
@@ -147,6 +148,7 @@ fn LogFile.move_to_copy(edit self, take seen: Sighting, edit news: News) {
   news.gap = news.gap else :after_file
   @handle = none
   @grow_to(seen, edit news)
+  if @unread() == 0 { @is_mid_line = false }
 }
 
 fn LogFile.rotation(self) -> Rotation {
@@ -426,6 +428,10 @@ fn LogFile.holds_up_newer_files(self) -> Bool {
   @role is :generation and (@unread() > 0 or (@is_missing() and not @is_complete))
 }
 
+pub fn LogFile.has_line_to_finish(self) -> Bool {
+  @is_mid_line and @role is :generation and @unread() > 0
+}
+
 // Whether it's late, or has been read as far as it's known to go.
 spec fn LogFile.is_done_with(self) -> Bool {
   @role is not :generation
@@ -435,9 +441,15 @@ spec fn LogFile.is_done_with(self) -> Bool {
 
 // Returns the index of the file to read from now, or none if the log has to wait.
 pub fn Trail.next_to_read(self) -> Size? {
-  // Nothing is read while an older file has unread bytes, or may have and can't be found.
+  // A long line that has been begun is finished first. Otherwise nothing is read while an older
+  // file has unread bytes, or may have and can't be found.
   claim if result is some(next) {
-    next < @files.size and every older in @files[..next] { older.is_done_with() }
+    next < @files.size
+      and if @files.any(file => file.has_line_to_finish()) {
+        @files[next].is_mid_line
+      } else {
+        every older in @files[..next] { older.is_done_with() }
+      }
   }
 
   // Nor is it read before two listings have looked for older ones, or if it came late.
@@ -445,22 +457,29 @@ pub fn Trail.next_to_read(self) -> Size? {
     @files[next].listings >= 2 and @files[next].role is :generation
   }
 
-  // The oldest file that's still owed something is picked, if it can be found, two listings have
-  // shown it, and it's complete or has grown since it last stalled.
+  // That file is picked, if it can be found, two listings have shown it, and it's complete or has
+  // grown since it last stalled.
   claim every index, file in @files {
     is_ready = file.role is :generation
       and file.seen.mark.position < file.seen.status.size
       and (file.misses == 0 or file.handle is not none)
       and file.listings >= 2
       and (file.is_complete or file.seen.status.size > file.stalled_at)
-    if is_ready and every older in @files[..index] { older.is_done_with() } { result == index }
+    is_first = if @files.any(each => each.has_line_to_finish()) {
+      file.is_mid_line and every older in @files[..index] { not older.is_mid_line }
+    } else {
+      every older in @files[..index] { older.is_done_with() }
+    }
+
+    if is_ready and is_first { result == index }
   }
 
   claim if result is some(next) {
     @files[next].seen.mark.position < @files[next].seen.status.size
   }
 
-  next = try @files.find_where(file => file.holds_up_newer_files())
+  unfinished = @files.find_where(file => file.has_line_to_finish())
+  next = try (unfinished else @files.find_where(file => file.holds_up_newer_files()))
   file = @files[next]
   has_news = file.is_complete or file.seen.status.size > file.stalled_at
   if file.is_settled() and not file.is_missing() and has_news { next } else { none }
