@@ -508,3 +508,21 @@ test "whichever of its files are written to, a log's pieces join up into lines t
     expect written.has(line) or (is_cut and written.any(whole => whole.starts_with(line)))
   }
 }
+
+test "an old stamped file doesn't make the numbered ones that follow it late" {
+  var log = log_a()
+  for (name, line) in [("a.log-20260101", "one\n"), ("a.log", "two\n")] {
+    Folder.now += 1s
+    Folder.write(name, line)
+  }
+
+  expect log.catch_up() == "one two"
+  for line in ["three\n", "four\n"] {
+    Folder.now += 1s
+    Folder.rotate("a", kept: 5)
+    Folder.write("a.log", line)
+  }
+
+  var restarted = log_a()
+  expect log.catch_up() == "three four" and restarted.catch_up() == "one two three four"
+}
