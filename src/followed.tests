@@ -526,3 +526,26 @@ test "an old stamped file doesn't make the numbered ones that follow it late" {
   var restarted = log_a()
   expect log.catch_up() == "three four" and restarted.catch_up() == "one two three four"
 }
+
+data Rotated { is_stamped: Bool, is_surveyed: Bool }
+
+test "lines come in the order that they were written, however stamps and numbers are mixed" (
+  rotations: List<Rotated>,
+) {
+  var log = log_a(), printed = List<Text>(), written = List<Text>()
+  for count, rotated in rotations {
+    Folder.now += 1s
+    Folder.write("a.log", "{count}\n")
+    written.push("{count}")
+    if rotated.is_surveyed { printed.push(log.catch_up()) }
+    if rotated.is_stamped {
+      Folder.apply(:rename("a.log", "a.log-{count}"))
+    } else {
+      Folder.rotate("a", kept: rotations.size)
+    }
+  }
+
+  printed.push(log.catch_up())
+  var restarted = log_a()
+  expect printed.join(" ").trim() == written.join(" ") and restarted.catch_up() == written.join(" ")
+}
