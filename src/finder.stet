@@ -126,7 +126,30 @@ fn look_up(label: Str, listed: [Text], known: [LogFile]) -> List<Entry> {
   entries.sort_with((a, b) => a.rank.is_older_than(b.rank))
   var met = Set<folder.Identity>()
   entries.retain(entry => met.add(entry.status.identity))
+  place_stamps_among_numbers(edit entries)
   entries
+}
+
+// Names can't say whether a stamped file is older than a numbered one, so the times of their last
+// writes do. The entries are from the oldest, and the stamped ones keep their own order.
+fn place_stamps_among_numbers(edit entries: List<Entry>) {
+  numbered = entries.filter_map(entry => if entry.rank is :numbered(n) {
+    some((n, entry.status.modified))
+  } else {
+    none
+  })
+
+  var number: Int? = none
+  for edit entry in reverse entries {
+    :stamped(stamp) = entry.rank else continue
+    if numbered.first_where(((_, modified)) => modified > entry.status.modified) is some((n, _)) {
+      number = max(number else n, n)
+    }
+
+    if number is some(n) { entry.rank = :stamped_before(n, copy stamp) }
+  }
+
+  if number is not none { entries.sort_with((a, b) => a.rank.is_older_than(b.rank)) }
 }
 
 // Adds the files that have moved on from this name to numbers that the listing didn't have.
@@ -163,7 +186,9 @@ pub fn is_found_at(file: LogFile, name: Str, status: Status) -> Bool {
 
 // Returns none if the entry only has the file's identity, and is another file.
 fn recognize(file: LogFile, entry: Entry) -> Sighting? {
-  is_untouched = entry.name == file.seen.name and entry.status == file.seen.status
+  is_untouched = entry.name == file.seen.name
+    and entry.rank == file.seen.rank
+    and entry.status == file.seen.status
   if is_untouched and not file.is_in_doubt() { return file.seen }
 
   mark = file.seen.mark

@@ -6,6 +6,8 @@ pub type Rank =
   | stamped(Text)  // NAME.log-20270109, where a higher stamp is newer
   | numbered(Int)  // NAME.log.3, where a higher number is older
   | stray          // any other name, which says nothing of the file's age
+  // a stamped file that's known to be older than the one with that number
+  | stamped_before(Int, Text)
 
 pub data LogName { label: Text, rank: Rank }
 
@@ -51,14 +53,17 @@ fn sortable(stamp: Str) -> Text {
 }
 
 pub table Rank.is_older_than(self, other: Rank) -> Bool {
-  :live        | _            => false
-  _            | :live        => true
-  _            | :stray       => false
-  :stray       | _            => true
-  :numbered(a) | :numbered(b) => a > b
-  :stamped(a)  | :stamped(b)  => a < b
-  :numbered(_) | :stamped(_)  => true
-  :stamped(_)  | :numbered(_) => false
+  :live                 | _                     => false
+  _                     | :live                 => true
+  _                     | :stray                => false
+  :stray                | _                     => true
+  :numbered(a)          | :numbered(b)          => a > b
+  :stamped(a)           | :stamped(b)           => a < b
+  _                     | :stamped(_)           => true
+  :stamped(_)           | _                     => false
+  :stamped_before(a, _) | :numbered(b)          => a >= b
+  :numbered(a)          | :stamped_before(b, _) => a > b
+  :stamped_before(a, x) | :stamped_before(b, y) => a > b or (a == b and x < y)
 }
 
 // Reads any name as one of this log's.
@@ -79,6 +84,6 @@ pub fn LogName.next_name(self) -> Text? {
   match @rank {
     :live => "{@label}.log.1"
     :numbered(n) => "{@label}.log.{n + 1}"
-    :stamped(_) | :stray => none
+    :stamped(_) | :stamped_before(_, _) | :stray => none
   }
 }
