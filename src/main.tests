@@ -150,3 +150,13 @@ test "if the stream breaks, the last account has what's lost with the deleted fi
     expect account_field("c", "lost_bytes") == "9" and account_field("c", "backlog_bytes") == "0"
   })
 }
+
+test "an account that would replace a log, or be followed as one, is refused" {
+  with_logs(() => {
+    path = each("logs/a.log", "logs/a.log.1", "logs/account.log", "./logs/../logs/account.log.2")
+    refusal = run_command("logs --once --account {path}")
+    expect refusal.exit_code == 1 and refusal.stderr.contains("one of the logs")
+    expect run_command("logs --once --account logs/account.tsv").stdout == first_lines
+    expect run_command("logs --once --account a.log").stdout == first_lines
+  })
+}

@@ -98,3 +98,9 @@ printf 'a\tone\na\ttwo\na\tthree\n' | cmp - out2
 if "$PROGRAM" resumed --once > resumed/all.log 2> err; then exit 1; fi
 grep -q 'one of the logs' err
 "$PROGRAM" resumed --once > resumed/all.txt
+
+# Nor can the account, even by way of a link.
+ln -s resumed/a.log link.tsv
+if "$PROGRAM" resumed --once --account link.tsv 2> err; then exit 1; fi
+grep -q 'one of the logs' err
+echo three | cmp - resumed/a.log
