@@ -47,14 +47,27 @@ type Interval = Duration where it >= 1ms, "has to be at least 1ms"
 // reader come to less.
 const stop_grace = 20s
 
-// The follower would read its own output back, until the disk was full.
-fn refuse_to_print_into(folder: Path) {
-  output = io.stat("/dev/stdout") else return
+// The follower would spoil a log, and read its own output back.
+fn refuse_if_log(what: Str, path: Path, folder: Path) {
+  output = io.stat(path) else return
   if output.kind is not :file { return }
   for entry in io.list(folder) {
     if entry.stat.is_same_file(output) and names.parse(entry.name) is not none {
-      fail error.other("the output goes to {entry.name}, which is one of the logs")
+      fail error.other("the {what} goes to {entry.name}, which is one of the logs")
     }
+  }
+}
+
+fn refuse_to_write_into_logs(options: Options) {
+  folder = options.folder.path()
+  refuse_if_log("output", "/dev/stdout", folder)
+  account_file = options.account else return
+  refuse_if_log("account", account_file.path(), folder)
+
+  (before, after) = account_file.text().cut_last('/')
+  name = after else before
+  if names.parse(name) is not none and io.is_within(account_file.path(), "{folder}/{name}") {
+    fail error.other("the account goes to {name}, which would be one of the logs")
   }
 }
 
@@ -63,7 +76,7 @@ fn follow(options: Options) {
   claim after Service.new(_, _, _) returned _ { Follower.let_go called and account.summary called }
   claim before account.summary(_) { Follower.let_go called }
 
-  refuse_to_print_into(options.folder.path())
+  refuse_to_write_into_logs(options)
   max_held = limit.enforce(options.max_open)
   with Folder = LogFolder.open(options.folder.path(), max_held) {
     state_folder = if options.state is some(named) {
