@@ -104,3 +104,10 @@ ln -s resumed/a.log link.tsv
 if "$PROGRAM" resumed --once --account link.tsv 2> err; then exit 1; fi
 grep -q 'one of the logs' err
 echo three | cmp - resumed/a.log
+
+# A log's name may be too long to be given a number.
+mkdir long
+label=$(printf '%0251d' 0)
+echo one > "long/$label.log"
+"$PROGRAM" long --once > out2
+printf '%s\tone\n' "$label" | cmp - out2
