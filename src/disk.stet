@@ -29,7 +29,9 @@ pub LogFolder is Folder {
   }
 
   fn status(self, name: Str) -> Status? fails io.Error {
-    metadata = try file_details.metadata_in(@opened, name)
+    // The name that a rotation would give next may be too long for any file to have.
+    found = file_details.metadata_in(@opened, name) catch io.Error { reason: :invalid, .. } { none }
+    metadata = try found
     if metadata.kind is :file { @status_of(metadata) } else { none }
   }
 
