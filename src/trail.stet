@@ -478,8 +478,8 @@ pub fn Trail.next_to_read(self) -> Size? {
     @files[next].seen.mark.position < @files[next].seen.status.size
   }
 
-  unfinished = @files.find_where(file => file.has_line_to_finish())
-  next = try (unfinished else @files.find_where(file => file.holds_up_newer_files()))
+  oldest = try @files.find_where(file => file.holds_up_newer_files())
+  next = oldest + (@files[oldest..].find_where(file => file.has_line_to_finish()) else 0)
   file = @files[next]
   has_news = file.is_complete or file.seen.status.size > file.stalled_at
   if file.is_settled() and not file.is_missing() and has_news { next } else { none }
