@@ -61,9 +61,9 @@ src/disk.stet passes them on rightly is only tested, apart from how many bytes i
   descriptors already above it, is within the limit, and the folder isn't opened until the kernel
   has accepted that ceiling. The kernel enforces it at run time. Counting the descriptors, and so
   how many handles are spare, is only tested.
-- **Turns.** A log's oldest unread file is picked once two listings have shown it, if it can be
-  found, and is complete or has grown since it was left with half a line. After a survey, each such
-  log is waiting. It goes on waiting until it has nothing to read, or a file can't be found or read.
+- **Turns.** A log's next file is picked once two listings have shown it, if it can be found, and is
+  complete or has grown since it was left with half a line. After a survey, each such log is
+  waiting. It goes on waiting until it has nothing to read, or a file can't be found or read.
   Each turn brings every other waiting log nearer to its own, and puts the log that had it behind
   them all. A turn reads no more than the turn size, and if it finds its file, it moves on unless
   only half a line is left. That new files do get listed, that the main loop keeps giving turns, and
@@ -73,24 +73,27 @@ src/disk.stet passes them on rightly is only tested, apart from how many bytes i
   if that line fills the turn. A listing leaves each position where it was, or at the end of a copy
   that's shorter. Telling which file is a copy, never meeting a known file as a new one, escaping
   the label, and writing the stream and the state, are only tested.
-- **Order.** A file isn't picked for reading while a file before it in its log has unread bytes,
-  apart from late ones. A new file goes just before the first listed one that's newer by its name,
-  and is late if, and only if, a file after it has been begun. Which names are newer, and so that
-  the files are in the order that they were written, is only tested.
+- **Order.** A file with a long line to finish is read first. Otherwise a file isn't picked while
+  one before it in its log has unread bytes, apart from late ones. A new file goes just before the
+  first listed one that's newer, and is late if, and only if, a file after it has been begun. Which
+  files are newer, and that a listing keeps the known ones in their order, are only tested.
 - **Reused inodes.** A turn only reads on from a position if the file has the same identity and
   birth time, and the same hashes of its opening bytes and of the bytes before that position. A new
-  file starts at its first byte. A file that has only been added to passes those checks, and with a
-  birth time or a handle, nothing more is asked of it. Finding it under a new name, and that a
-  survey looks at the right bytes, are only tested.
+  file starts at its first byte, unless it's taken for a copy. A file that has only been added to
+  passes those checks, and with a birth time or a handle, nothing more is asked of it. Finding it
+  under a new name, and that a survey looks at the right bytes, are only tested.
 - **Losses.** After a listing, each byte that was waiting still is, or has been counted as lost,
   given that no position in a saved state is past its file's end. Unless the log has a late file,
   the bytes that are waiting or lost grow by just those that are new. Writing off a file whose
   writer wasn't seen to leave it makes a gap, and so does moving to a copy. The end of a survey adds
-  those to the log's totals. The other gaps, the estimates and the table are only tested.
-- **Deleted files.** A held file with unread bytes is still held after a survey, unless it was seen
-  to have been truncated or rewritten, or its name still led to it just before it was let go. Moving
-  the handles closes no others, they're closed nowhere else, and a turn drops none. The call that
-  lets go of them all is only made at a stop.
+  those to the log's totals. Unless it's killed or crashes, a run ends by letting go of its files
+  and then adding up its totals. The other gaps, the estimates, the table and saving it are only
+  tested.
+- **Deleted files.** A held file with unread bytes is still held after a survey, unless it was
+  judged to have been truncated or rewritten, or its name still led to it just before it was let go.
+  Moving the handles closes no others, they're closed nowhere else, and a turn drops none. The call
+  that lets go of them all is only made as a run ends. Judging that a file was truncated and then
+  refilled with the same bytes is only tested.
 - **Holding.** Given the risks, a file is only passed over for files that are at least as much at
   risk, or because its log has had its allowance. The risks are a forecast, which is only tested.
 
@@ -114,10 +117,15 @@ may have been seen before it had anything of its own. It only tries short banner
 written by itself is only tried with birth times and undisturbed surveys, and then just the lines
 after it are checked, which may end up late.
 
+Other generated tests write to a log between its copying and its truncating, move files and inodes
+between logs, mix stamps with numbers, and add a second writer during long lines.
+
 The scripts in test/ run the built program on real files: 3,000 rotating logs and a flood with 32
-descriptors, deleted files, a stalled reader and restarts. In test/holding.py, 300 equally busy logs
-share about 15 handles, and five of them keep no old file. Once their habits are known, those five
-mustn't lose a line, though they do without the handles.
+descriptors, deleted files, a reader that stalls or leaves, restarts, and `--once` on a busy log. In
+test/holding.py, 300 equally busy logs share about 15 handles, and five of them keep no old file.
+Once their habits are known, those five mustn't lose a line, though they do without the handles.
 
 Measured by hand on ext4, it reads 10,000 logs of five files each in 2 s with 70 MB of memory, and
 one 1 GB log in under a second. Surveying those 50,000 files every second takes a sixth of a core.
+Catching up on one log takes time that grows with the square of its number of files: 0.4 s for
+5,000, and 17 s for 30,000.
