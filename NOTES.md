@@ -1,30 +1,7 @@
 # Notes
 
 ## Open questions about the spec
-- **Where are the logs, and what are they called?** The spec doesn't say. They're taken to be in one
-  folder, as `NAME.log`, with rotated files beside them that are named as logrotate names them. A
-  rotator that counts upward, so that `.1` is the oldest, would be read in the wrong order.
-- **What does the limit on open files count?** It's taken to count every descriptor of the process,
-  as the kernel's does, and not only the logs.
-- **What if an older file turns up after a newer one has been begun?** Printing it would break the
-  order, which the spec makes a rule. So it's left unread, and the account shows it.
-- **Can a file system without birth times be used?** It's allowed, but there a file is known only by
-  its inode, name and bytes. If a new file gets the inode of one that wasn't held, and repeats all
-  the bytes that are checked, nothing may tell them apart, and rules 3 to 5 can fail. That includes
-  a file that was last seen empty, or with only a banner. On any file system, the same goes for a
-  file that's truncated and then refilled with those bytes, unless the next listing shows its copy.
-  Without birth times, a new log that begins like another's deleted file can even get its label.
-- **Are old files always deleted from the oldest?** That's assumed. If a file is made and deleted
-  between two surveys, and the one before it stays, its lines are lost with no gap. So are lines
-  that a second writer adds to an old file just before it's deleted, unless that file is held.
-- **Should a soft limit on open files be obeyed?** It isn't, because the runtime raises it before
-  the program starts. After `ulimit -Sn 32`, it takes `--max-open 32` to stay within that.
-- **Which is worse for a file that may be a copy, to skip it or to repeat it?** Nothing tells a copy
-  from an old file that the live one happens to begin with. The newest such file is skipped, and
-  isn't in the account. Any before it are read, so logrotate's `copy`, which doesn't truncate,
-  repeats lines.
-- **Should a restart go on from where the last run stopped?** The spec doesn't say, so that's the
-  option `--state`.
+None.
 
 ## What must always hold
 1. The follower never has more files open than its limit.
@@ -33,9 +10,30 @@
 4. A new file never starts at an old file's position just because it got the same inode number.
 5. When lines vanish unread, the account says so.
 6. A deleted file that's being held isn't let go while it has unread lines, except at a stop.
+7. Gzipping an old file, at any moment, never makes a line in it go missing, come twice or come out
+   of order.
+8. However large a `.gz` is, other scooters' lines keep coming while it's unpacked or its place is
+   being found, and the limit on open files is kept.
+9. A damaged `.gz` is never passed over silently, and never holds up its log for good.
 
 ## Other rules
-- The limit is the lower of `--max-open` and the hard limit that was inherited.
+- The logs are in one folder, and their old files are named as logrotate names them. A rotator that
+  counts upward, so that `.1` is the oldest, is read in the wrong order.
+- The limit counts every descriptor of the process. It's the lower of `--max-open` and the hard
+  limit that was inherited.
+- An older file that turns up after a newer one has been begun is late. It's left unread, and the
+  account shows it.
+- Without birth times, a file is known only by its inode, name and bytes. If a new file gets the
+  inode of one that wasn't held, and repeats all the bytes that are checked, nothing may tell them
+  apart, and rules 3 to 5 can fail. That includes a file that was last seen empty, or with only a
+  banner, and a new log can even get another's label that way. On any file system, the same goes for
+  a file that's truncated and then refilled with those bytes, unless the next listing shows its copy.
+- Old files are taken to be deleted from the oldest. If a file is made and deleted between two
+  surveys, and the one before it stays, its lines are lost with no gap. So are lines that a second
+  writer adds to an old file just before it's deleted, unless that file is held.
+- Nothing tells a copy from an old file that the live one happens to begin with. The newest such file
+  is skipped, and isn't in the account. Any before it are read, so logrotate's `copy`, which doesn't
+  truncate, repeats lines.
 - A limit that's too low to run with is refused. The lowest that's accepted can vary by two.
 - No log holds more than half of the spare handles, rounded up.
 - A live file that has been seen to get truncated isn't held, since that wouldn't save it.
@@ -44,8 +42,8 @@
   lost, the last piece is empty.
 - Lines are passed on as bytes. In a label, `%`, `+`, spaces and all but printable ASCII are
   percent-encoded.
+- A long line that has been begun is finished before anything else of its log is printed.
 - Lines that a second writer adds to an old file are printed when they're seen, after newer lines.
-  They wait for the end of a long line that has been begun.
 - Only regular files are read. A link or a subfolder with a log's name just gets an empty row in the
   account.
 - A number of up to five digits after `.log.` is a rotation's number, and any other is a stamp.
@@ -54,7 +52,7 @@
   that mustn't be the name of another log that's being followed. A file that was never seen under
   its log's names can't be traced, and if it's called `OTHER.log`, it's a log of its own.
 - A file that's copied and then deleted, and not truncated, may be printed twice.
-- Apart from the open questions, a gap is counted whenever a loss can't be ruled out. So a log that
+- Apart from the cases above, a gap is counted whenever a loss can't be ruled out. So a log that
   keeps no old file, or is copied and truncated, has one at each rotation, even if nothing was
   missed.
 - Without birth times, a file that was last seen empty and has been renamed makes a gap too.
@@ -79,3 +77,19 @@
   and the stream goes on. At a stop it's a failure, and so is a failed first listing with `--once`.
 - It refuses to start if standard output or the account is one of the logs. It can't tell if a pipe
   leads to one, and then prints its own lines again and again.
+
+### Gzipped files
+- An old file's name with `.gz` added takes the same place in its log. While both names are there,
+  only the plain one counts. `NAME.log.gz` and other compressions aren't read.
+- Its contents are its unpacked bytes, through all of its members, and the other rules apply to those.
+- When a file is gzipped, reading goes on from the same place, with no gap unless the file was last
+  seen empty or was truncated. Bytes that were seen, and that the `.gz` lacks, are lost unless
+  they've been read or are held.
+- A `.gz` that lacks a vanished file's checked bytes is another file. If it's merely shorter than
+  what was read, nothing is repeated.
+- A log waits for a `.gz` that ends early until it has gone 5 s unchanged, and so does `--once`.
+- After that it's damaged, as is one that isn't gzip or fails its checksum. Its whole lines are
+  printed, it's named on standard error and it makes one gap, all just once.
+- Until a file has been unpacked, the account has an estimate for it, which is never 0.
+- A finished file isn't unpacked again.
+- Lines that were printed under a state from before gzip was read don't come again from a `.gz`.

@@ -29,6 +29,9 @@ Without `--once` it goes on until it gets SIGINT, SIGTERM or SIGHUP.
 | `--state FOLDER` | Keeps positions and habits there, and goes on from them. Without it, each run starts at the oldest file |
 | `--once` | Prints what's there now, and exits |
 
+A soft limit on open files, as `ulimit -Sn 32` sets, isn't obeyed, because the runtime raises it
+before the program starts. Use `--max-open 32` instead, or a hard limit.
+
 A log is `NAME.log`, and its older files are `NAME.log.1`, `NAME.log.2` and so on, or have a stamp,
 as in `NAME.log-20270109`. It may be rotated by renaming, by deleting, or by copying and truncating.
 Compressed files aren't read. NOTES.md has the finer rules.
