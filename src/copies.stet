@@ -1,5 +1,5 @@
 // Rotation by copying a live file and then truncating it, as logrotate's copytruncate does. The
-// lines move to another inode, and for a while they're in both.
+// lines move to another inode, and for a while they're in both. Only plain copies are found here.
 import system { FileTime }
 import ./finder { Disturbed, Findings }
 import ./folder { Excerpt, Folder, Handle, opening_size }
@@ -61,7 +61,8 @@ fn was_refilled(file: LogFile, index: Size, findings: Findings) -> Bool {
   // Without birth times, an older file that a listing missed looks like such a copy too.
   if live.rank is not :live or (live.mark.born is none and live.mark.position == 0) { return false }
   findings.newcomers.any(newcomer => {
-    may_be_younger(newcomer, live)
+    newcomer.packed is none
+      and may_be_younger(newcomer, live)
       and not is_restored(newcomer, findings.known[..index])
       and file.seen.mark.has_same_bytes(look_before(newcomer, live.mark.position))
       and not is_copy(newcomer, live)
@@ -89,7 +90,7 @@ fn follow_into_copy(file: LogFile, index: Size, edit findings: Findings) {
 
   var best: (Size, Sighting)? = none
   for place, newcomer in findings.newcomers {
-    if newcomer.rank is :live { continue }
+    if newcomer.rank is :live or newcomer.packed is not none { continue }
     if finder.would_jump_ahead(newcomer.rank, findings.known[index + 1..]) { break }
 
     // The follower may have read lines that were written after the copy was made.
@@ -146,7 +147,9 @@ fn set_aside_copy_of_live_file(edit findings: Findings) {
 
   live = live_sighting(findings) else return
   place = findings.newcomers.find_last_where(seen => seen.rank is not :live) else return
-  if not is_copy(findings.newcomers[place], live) { return }
+  if findings.newcomers[place].packed is not none or not is_copy(findings.newcomers[place], live) {
+    return
+  }
 
   // An empty file may be a copy that has just been begun, or what's left of an earlier rotation.
   duplicate = findings.newcomers.remove(place)

@@ -1,5 +1,6 @@
 // A folder in memory. Unlike std's fake disk, it reuses inode numbers at once, as ext4 does, and
 // lets a writer act in the middle of what the follower is doing.
+import gzip
 import io
 import random
 import system { FileTime }
@@ -13,6 +14,7 @@ pub type Step =
   | remove(Text)
   | copy_file(Text, Text)
   | truncate(Text)
+  | pack(Text, Text)  // It writes the first file, gzipped, to the second.
 
 // Where and when a run of bytes was begun. It stays with them when they're renamed or copied, and a
 // file that's truncated gets a new one.
@@ -60,11 +62,22 @@ pub fn FakeFolder.apply(edit self, step: Step) {
       node = @node_of(from)
       @rewrite(to, node.bytes, node.origin)
     }
+    :pack(from, to) => {
+      node = @node_of(from)
+      @rewrite(to, gzip.compress(node.bytes), node.origin)
+    }
     :truncate(name) => @rewrite(name, [], @begin(name))
   }
 }
 
 pub fn FakeFolder.write(edit self, name: Str, text: Str) { @apply(:append(name, text)) }
+
+// Adds bytes that needn't be text, and that the log's truth leaves out.
+pub fn FakeFolder.write_bytes(edit self, name: Str, bytes: [u8]) {
+  @step_count += 1
+  node = @node_of(name)
+  @rewrite(name, node.bytes + bytes, node.origin)
+}
 
 // Returns the steps by which logrotate would rotate a log and keep that many old files.
 pub fn rotation(label: Str, kept: Size) -> List<Step> {

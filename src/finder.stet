@@ -2,6 +2,7 @@
 import ./folder { Excerpt, Folder, Handle, Status }
 import ./mark { Mark }
 import ./names { Rank }
+import ./packed { Packed }
 import ./trail { Finding, LogFile, Sighting }
 
 // The log was rotated during the search, so what was found can't be trusted.
@@ -97,12 +98,13 @@ pub fn would_jump_ahead(rank: Rank, later: [Finding]) -> Bool {
 // Returns the log's files, from the oldest. They're looked up from the newest, the way that a
 // rotation moves them, so that none can slip past. One that's met twice is where it was met last.
 fn look_up(label: Str, listed: [Text], known: [LogFile]) -> List<Entry> {
-  var wanted = Set.of(listed)
+  var wanted = Set.of(listed.map(name => copy plain_name(label, name)))
   wanted.add(names.live_name(label))
 
   // Two rotations can hide a file from two listings in a row, but its last name leads to it.
   for file in known {
-    if not wanted.has(file.seen.name) { wanted.add(file.seen.name) }
+    name = plain_name(label, file.seen.name)
+    if not wanted.has(name) { wanted.add(name) }
   }
 
   // A missing file's copy has no last name. So before that file is written off, the search goes on
@@ -114,13 +116,15 @@ fn look_up(label: Str, listed: [Text], known: [LogFile]) -> List<Entry> {
   var ranked = wanted.map(name => (copy name, names.parse_as(label, name)))
   ranked.sort_with((a, b) => b.1.rank.is_older_than(a.1.rank))
 
+  // A quiet log with no gzipped file is spared a lookup. Nothing is read or written off without
+  // one.
+  may_be_gzipped = listed.any(name => names.is_gzipped(name))
+    or known.any(file => file.is_in_doubt() or file.seen.packed is not none)
+
   var entries = List<Entry>()
   for (name, parsed) in ranked {
-    if Folder.status(name) is some(status) {
-      entries.push(Entry { name, rank: parsed.rank, status })
-    }
-
-    look_beyond(parsed, wanted, edit entries)
+    if entry_at(name, parsed.rank, may_be_gzipped: true) is some(entry) { entries.push(entry) }
+    look_beyond(parsed, wanted, may_be_gzipped, edit entries)
   }
 
   entries.sort_with((a, b) => a.rank.is_older_than(b.rank))
@@ -128,6 +132,21 @@ fn look_up(label: Str, listed: [Text], known: [LogFile]) -> List<Entry> {
   entries.retain(entry => met.add(entry.status.identity))
   place_stamps_among_numbers(edit entries)
   entries
+}
+
+// Returns the name that an old file of this log has when it isn't gzipped.
+fn plain_name(label: Str, name: Str) -> Str {
+  from name
+
+  is_gzipped = names.is_gzipped(name) and names.parse_as(label, name).rank is not :stray
+  if is_gzipped { names.without_gz(name) } else { name }
+}
+
+// gzip makes its file before it deletes the plain one, so in this order, one of them is found.
+fn entry_at(name: Str, rank: Rank, may_be_gzipped: Bool) -> Entry? {
+  if Folder.status(name) is some(status) { return Entry { name, rank, status } }
+  if not may_be_gzipped or rank is :live | :stray { return none }
+  Entry { name: "{name}.gz", rank, status: try Folder.status("{name}.gz") }
 }
 
 // Names can't say whether a stamped file is older than a numbered one, so the times of their last
@@ -153,12 +172,16 @@ fn place_stamps_among_numbers(edit entries: List<Entry>) {
 }
 
 // Adds the files that have moved on from this name to numbers that the listing didn't have.
-fn look_beyond(start: names.LogName, wanted: Set<Text>, edit entries: List<Entry>) {
+fn look_beyond(
+  start: names.LogName,
+  wanted: Set<Text>,
+  may_be_gzipped: Bool,
+  edit entries: List<Entry>,
+) {
   var last = start
   while last.next_name() is some(name) and not wanted.has(name) {
-    status = Folder.status(name) else return
     last = names.parse(name) else return
-    entries.push(Entry { name, rank: last.rank, status })
+    entries.push(entry_at(name, last.rank, may_be_gzipped) else return)
   }
 }
 
@@ -175,11 +198,11 @@ fn Entry.is_still(self, later: Entry) -> Bool {
 // Returns whether a name that isn't one of its log's leads to this file, and not just to its inode.
 pub fn is_found_at(file: LogFile, name: Str, status: Status) -> Bool {
   if status.identity != file.seen.mark.identity { return false }
-  if file.handle is not none or (name == file.seen.name and status == file.seen.status) {
+  if file.handle is not none or (name == file.seen.name and status == file.seen.status_on_disk()) {
     return true
   }
 
-  mark = file.seen.mark
+  mark = file.seen.mark_on_disk()
   excerpt = Folder.excerpt(name, mark.excerpt_start(), mark.position) else return false
   file.recognizes(excerpt, :stray)
 }
@@ -188,28 +211,61 @@ pub fn is_found_at(file: LogFile, name: Str, status: Status) -> Bool {
 fn recognize(file: LogFile, entry: Entry) -> Sighting? {
   is_untouched = entry.name == file.seen.name
     and entry.rank == file.seen.rank
-    and entry.status == file.seen.status
+    and entry.status == file.seen.status_on_disk()
   if is_untouched and not file.is_in_doubt() { return file.seen }
 
-  mark = file.seen.mark
+  mark = file.seen.mark_on_disk()
   sighting_of(file, look_inside(entry, mark.excerpt_start(), mark.position), entry.name, entry.rank)
 }
 
 fn look_through_handle(file: LogFile) -> Sighting? {
   handle = try file.handle
-  mark = file.seen.mark
+  mark = file.seen.mark_on_disk()
   excerpt = try Folder.held_excerpt(handle, mark.excerpt_start(), mark.position)
   sighting_of(file, excerpt, file.seen.name, file.seen.rank)
 }
 
 fn sighting_of(file: LogFile, excerpt: Excerpt, name: Str, rank: Rank) -> Sighting? {
   if not file.recognizes(excerpt, rank) { return none }
+  if file.seen.packed is some(packed) {
+    return packed_sighting(file.seen, packed.value, excerpt, name, rank)
+  }
+
   var mark = file.seen.mark
   mark.refresh(excerpt)
   Sighting { name, rank, status: excerpt.status, mark }
 }
 
+// Each byte that has been added is taken for one unpacked byte, until the file is measured again.
+fn packed_sighting(
+  before: Sighting,
+  take packed: Packed,
+  excerpt: Excerpt,
+  name: Str,
+  rank: Rank,
+) -> Sighting {
+  growth = max(excerpt.status.size - packed.size, 0)
+  if growth > 0 or excerpt.status.modified != before.status.modified { packed.note_change(excerpt) }
+  status = Status { ..excerpt.status, size: before.status.size + growth }
+  Sighting { name, rank, status, mark: before.mark, packed: Box.of(packed) }
+}
+
+// Even an empty one may be about to get lines, so its size is never guessed to be 0.
+fn meet_packed(entry: Entry) -> Sighting {
+  end = entry.status.size
+  excerpt = look_inside(entry, Mark.start_of_excerpt_before(end), end)
+  if excerpt.status.size < end { fail Disturbed {} }
+  Sighting {
+    name: entry.name,
+    rank: entry.rank,
+    status: Status { ..excerpt.status, size: max(excerpt.status.size, 1) },
+    mark: Mark.new(Excerpt { ..excerpt, opening: [] }),
+    packed: Box.of(Packed.new(excerpt, end)),
+  }
+}
+
 fn meet(entry: Entry) -> Sighting {
+  if names.is_gzipped(entry.name) { return meet_packed(entry) }
   excerpt = look_inside(entry, 0, 0)
   Sighting { name: entry.name, rank: entry.rank, status: excerpt.status, mark: Mark.new(excerpt) }
 }
@@ -223,6 +279,7 @@ fn look_inside(entry: Entry, start: Size, end: Size) -> Excerpt {
 // Reads a known file up to `end`, even if it has been given another number since the last survey.
 // Returns none if it can't be found.
 pub fn read_on(label: Str, file: LogFile, end: Size) -> Excerpt? {
+  require file.seen.packed is none
   claim if succeeds and result is some(excerpt) { file.seen.mark.recognizes(excerpt) }
 
   // It's what the folder gave for the range from the mark to `end`.
@@ -258,9 +315,36 @@ pub fn read_on(label: Str, file: LogFile, end: Size) -> Excerpt? {
 
   if file.handle is some(handle) { return read_held(file, handle, end) }
   if read_as(file, file.seen.name, file.seen.rank, end) is some(excerpt) { return excerpt }
-  entries = look_up(label, [file.seen.name], [])
-  entry = try entries.first_where(entry => entry.status.identity == file.seen.mark.identity)
+  entry = try find_again(label, file)
   read_as(file, entry.name, entry.rank, end)
+}
+
+fn find_again(label: Str, file: LogFile) -> Entry? {
+  entries = look_up(label, [file.seen.name], [])
+  copy try entries.first_where(entry => entry.status.identity == file.seen.mark.identity)
+}
+
+// Reads any range of a known file's bytes on disk. Returns none if it can't be found.
+pub fn read_range(label: Str, file: LogFile, start: Size, end: Size) -> Excerpt? {
+  if file.handle is some(handle) {
+    return only_if_from(file, try Folder.held_excerpt(handle, start, end))
+  }
+
+  if Folder.excerpt(file.seen.name, start, end) is some(look)
+      and only_if_from(file, look) is some(excerpt) {
+    return excerpt
+  }
+
+  only_if_from(file, try Folder.excerpt((try find_again(label, file)).name, start, end))
+}
+
+fn only_if_from(file: LogFile, take excerpt: Excerpt) -> Excerpt? {
+  mark = file.seen.mark_on_disk()
+  is_same = excerpt.status.identity == mark.identity
+    and excerpt.born == mark.born
+    and mark.has_same_opening(excerpt)
+    and excerpt.status.size >= file.seen.size_on_disk()
+  if is_same { excerpt } else { none }
 }
 
 fn read_as(file: LogFile, name: Str, rank: Rank, end: Size) -> Excerpt? {
@@ -269,13 +353,13 @@ fn read_as(file: LogFile, name: Str, rank: Rank, end: Size) -> Excerpt? {
 }
 
 fn read_held(file: LogFile, handle: Handle, end: Size) -> Excerpt? {
-  excerpt = try Folder.held_excerpt(handle, file.seen.mark.excerpt_start(), end)
+  excerpt = try Folder.held_excerpt(handle, file.seen.mark_on_disk().excerpt_start(), end)
   if file.recognizes(excerpt, file.seen.rank) { excerpt } else { none }
 }
 
 // Returns none if the file is no longer where the survey saw it.
 pub fn hold(file: LogFile) -> Handle? {
   handle = try Folder.hold(file.seen.name)
-  _ = try read_held(file, handle, file.seen.mark.position)
+  _ = try read_held(file, handle, file.seen.mark_on_disk().position)
   handle
 }

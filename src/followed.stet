@@ -3,11 +3,12 @@ import bytes { Bytes }
 import io
 import ./copies
 import ./finder
-import ./folder { Handle }
+import ./folder { Excerpt, Handle }
 import ./habits { Habits }
 import ./lines
 import ./mark { Birth }
 import ./trail { LogFile, News, Sighting, Trail }
+import ./unpacker { Window }
 
 // A log that's rotated during this many searches in a row is left for the next listing.
 const max_searches = 3
@@ -143,7 +144,7 @@ fn FollowedLog.estimate_unseen(self, news: News, seconds: F64) -> Int {
   shortfall.round().to_int_clamped(0, max_estimate)
 }
 
-fn FollowedLog.note_problem(edit self, error: io.Error) {
+pub fn FollowedLog.note_problem(edit self, error: io.Error) {
   if @problem is none { Log.line("manylogs: {error}") }
   @problem = error.unquoted()
 }
@@ -168,7 +169,24 @@ pub fn FollowedLog.hold(edit self, index: Size) {
 
 pub fn FollowedLog.is_in_doubt(self) -> Bool { @trail.files.any(file => file.is_in_doubt()) }
 
-pub fn FollowedLog.wants_turn(self) -> Bool { @trail.next_to_read() is not none }
+pub fn FollowedLog.wants_turn(self) -> Bool {
+  @trail.next_to_read() is not none or @trail.next_to_measure() is not none
+}
+
+pub fn FollowedLog.has_files_to_unpack(self) -> Bool {
+  @trail.files.any(
+    file => file.is_pending()
+      or (file.seen.packed is not none and file.role is :generation and file.unread() > 0)
+  )
+}
+
+// Reads a file up to `end`. Returns none if it can't be found, or hasn't been unpacked that far.
+pub fn read_on(label: Str, file: LogFile, end: Size, unpacked: Window) -> Excerpt? {
+  packed = file.seen.packed else return finder.read_on(label, file, end)
+  if unpacked.key != packed.key { return none }
+  bytes = try unpacked.range(file.seen.mark.excerpt_start(), end)
+  Excerpt { status: file.seen.status, born: file.seen.mark.born, opening: unpacked.opening, bytes }
+}
 
 // Whether `after` is `before`, but read further by that many bytes.
 spec fn is_read_further(before: LogFile, after: LogFile, count: Int) -> Bool {
@@ -185,7 +203,7 @@ spec fn is_read_further(before: LogFile, after: LogFile, count: Int) -> Bool {
 
 // Whether the turn found this file, and it held `contents`.
 spec fn has_found(file: LogFile, contents: [u8]) -> Bool {
-  last finder.read_on returned found
+  last read_on returned found
     and found is some(excerpt)
     and excerpt.shows(contents, file.seen.mark.excerpt_start())
 }
@@ -202,13 +220,18 @@ spec fn FollowedLog.rows_for(self, label: [u8], file: LogFile, contents: [u8], e
 
 // Adds the log's next lines to the stream, reading at most `turn_size` bytes. Returns whether it
 // wants another turn before the next survey.
-pub fn FollowedLog.take_turn(edit self, edit stream: List<u8>, turn_size: Size) -> Bool {
+pub fn FollowedLog.take_turn(
+  edit self,
+  edit stream: List<u8>,
+  turn_size: Size,
+  unpacked: Window = Window {},
+) -> Bool {
   spec next = (old @trail).next_to_read()
   spec files = old @trail.files
 
   // Only the next file is read, and by no more than a turn.
-  claim finder.read_on.calls.size == if next is none { 0 } else { 1 }
-  claim before finder.read_on(_, file, end) {
+  claim read_on.calls.size == if next is none { 0 } else { 1 }
+  claim before read_on(_, file, end, _) {
     next is some(index) and file == files[index] and end <= file.seen.mark.position + turn_size
   }
 
@@ -222,7 +245,7 @@ pub fn FollowedLog.take_turn(edit self, edit stream: List<u8>, turn_size: Size) 
   }
 
   // It prints exactly the bytes that the position moves past.
-  claim if not (last finder.read_on returned found and found is not none) {
+  claim if not (last read_on returned found and found is not none) {
     stream == old stream and @trail == old @trail and not result
   }
 
@@ -277,7 +300,7 @@ pub fn FollowedLog.take_turn(edit self, edit stream: List<u8>, turn_size: Size) 
     }
   }
 
-  claim if last finder.read_on returned found and found is not none { result == @wants_turn() }
+  claim if last read_on returned found and found is not none { result == @wants_turn() }
 
   index = @trail.next_to_read() else return false
   file = @trail.files[index]
@@ -293,7 +316,7 @@ pub fn FollowedLog.take_turn(edit self, edit stream: List<u8>, turn_size: Size) 
     :for_now
   }
 
-  found = finder.read_on(@label, file, end) catch error {
+  found = read_on(@label, file, end, unpacked) catch error {
     @note_problem(error)
     return false
   }

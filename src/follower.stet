@@ -8,6 +8,7 @@ import ./mark { Birth }
 import ./names
 import ./rota { Rota }
 import ./trail { News }
+import ./unpacking { Unpacking }
 
 // One to miss a file, one to write it off and meet the next, and one to settle that.
 const max_listings = 3
@@ -24,6 +25,8 @@ pub type Follower {
   pub readonly logs: List<FollowedLog> = [],
   indexes: Map<Text, Size> = Map(),
   rota: Rota = Rota.new(),
+  unpackings: Map<Size, Unpacking> = Map(),  // for the logs that have gzipped files to get through
+  pub readonly unpacking_steps: Int = 0,
 }
 
 // `logs` are what an earlier run knew.
@@ -37,7 +40,8 @@ pub fn Follower.new(settings: Settings, take logs: List<FollowedLog> = []) -> Fo
 pub fn Follower.survey(edit self) {
   // Every log that has something to read is then waiting for a turn.
   claim @rota.is_waiting.size == @logs.size and every index, log in @logs {
-    @rota.is_waiting[index] == (log.trail.next_to_read() is not none)
+    @rota.is_waiting[index]
+      == (log.trail.next_to_read() is not none or log.trail.next_to_measure() is not none)
   }
 
   // No log's news is left out of its totals.
@@ -60,7 +64,18 @@ pub fn Follower.survey(edit self) {
   for edit log in @logs { log.finish_survey(now) }
   holds.rearrange(edit @logs, @settings.max_held, @settings.interval, now)
   @rota.reset(@logs.map(log => log.wants_turn()))
+  @update_unpackings()
   if failure is some(error) { fail error }
+}
+
+fn Follower.update_unpackings(edit self) {
+  for index, log in @logs {
+    if log.has_files_to_unpack() {
+      @unpackings.get_or_insert(index, Unpacking.new()).tidy(log)
+    } else {
+      _ = @unpackings.swap_remove(index)
+    }
+  }
 }
 
 fn Follower.take_listings(edit self) -> io.Error? {
@@ -98,7 +113,7 @@ fn Follower.list_by_log(edit self) -> List<List<Text>> {
   for name in take list_folder() {
     if names.parse(name) is some(parsed) and @indexes.get(parsed.label) is some(index) {
       by_log[index].push(name)
-    } else if not names.is_compressed(name) {
+    } else if not names.has_other_compression(name) {
       unfamiliar.push(name)
     }
   }
@@ -156,29 +171,31 @@ fn list_folder() -> List<Text> {
   }
 }
 
-// Gives turns until there's enough to be worth a write. Returns nothing if no log wants one.
+// Gives turns until there's enough to be worth a write, or one has been spent on unpacking.
 pub fn Follower.next_lines(edit self) -> List<u8> {
   // No turn is longer than the settings say, and none is given once there's a turn's worth to
   // write.
-  claim before FollowedLog.take_turn(_, stream, turn_size) {
+  claim before FollowedLog.take_turn(_, stream, turn_size, _) {
     turn_size == old @settings.turn_size and stream.size < turn_size
   }
 
   // Each turn goes to the log that the rota has just chosen.
-  claim before FollowedLog.take_turn(log, _, _) {
+  claim before FollowedLog.take_turn(log, _, _, _) {
     FollowedLog.take_turn.calls.size < Rota.next.calls.size
       and last Rota.next returned chosen
       and chosen is some(index)
       and log.label == (old @logs)[index].label
   }
 
-  // It only stops short of that if no log is waiting.
-  claim result.size >= @settings.turn_size or not @rota.is_waiting.has(true)
+  // It only stops short of that if no log is waiting, or if it has got further with a gzipped file.
+  claim result.size >= @settings.turn_size
+    or not @rota.is_waiting.has(true)
+    or @unpacking_steps > old @unpacking_steps
 
   // A log only stops waiting if it has nothing more to read, or if a file couldn't be found or
   // read.
   claim @logs.size == old @logs.size and @rota.is_waiting.size == old @rota.is_waiting.size
-  claim if finder.read_on never failed and not finder.read_on returned none {
+  claim if followed.read_on never failed and not followed.read_on returned none {
     every index, log in @logs {
       if (old @rota.is_waiting).get(index) == true and log.trail.next_to_read() is not none {
         @rota.is_waiting[index]
@@ -188,7 +205,20 @@ pub fn Follower.next_lines(edit self) -> List<u8> {
 
   var stream = List<u8>()
   while stream.size < @settings.turn_size and @rota.next() is some(index) {
-    if @logs[index].take_turn(edit stream, @settings.turn_size) { @rota.ask_again(index) }
+    edit log = @logs[index]
+    edit unpacking = @unpackings.get(index) else {
+      if log.take_turn(edit stream, @settings.turn_size) { @rota.ask_again(index) }
+      continue
+    }
+
+    has_unpacked = unpacking.step(edit log, @settings.turn_size)
+    wants_more = log.take_turn(edit stream, @settings.turn_size, unpacking.window())
+    unpacking.tidy(log)
+    if wants_more or has_unpacked { @rota.ask_again(index) }
+    if has_unpacked {
+      @unpacking_steps += 1
+      break
+    }
   }
 
   stream

@@ -9,7 +9,7 @@ fn Follower.next_text(edit self) -> Text { @next_lines().utf8_lossy() }
 
 test "new logs are picked up, and other files are left alone" {
   var follower = Follower.new(Settings {})
-  for name in ["a.log.1", "a.log", "a.log.2.gz", "notes"] { Folder.write(name, "{name}\n") }
+  for name in ["a.log.1", "a.log", "a.log.2.xz", "notes"] { Folder.write(name, "{name}\n") }
   follower.survey()
   expect follower.next_text() == "a\ta.log.1\na\ta.log\n"
 

@@ -20,7 +20,7 @@ const stamp_number_width = 24
 const digits = ascii_set("0123456789")
 const stamp_bytes = ascii_set("0123456789.-_:TZ")
 
-// Returns none for a name that isn't a log's, which includes a compressed file's.
+// Returns none for a name that isn't a log's.
 pub fn parse(name: Str) -> LogName? {
   // No rotation's suffix has an l, so the last one is in ".log".
   (before, some(after)) = name.cut_last('l') else return none
@@ -31,6 +31,10 @@ pub fn parse(name: Str) -> LogName? {
 
 fn parse_rank(suffix: Str) -> Rank? {
   if suffix.is_empty() { return :live }
+  parse_old_rank(without_gz(suffix))
+}
+
+fn parse_old_rank(suffix: Str) -> Rank? {
   if suffix.bytes is not ['.' | '-' | '_', '0'..='9', ..] { return none }
   if suffix.skip(0, stamp_bytes) < suffix.size { return none }
 
@@ -72,10 +76,14 @@ pub fn parse_as(label: Str, name: Str) -> LogName {
   LogName { label, rank: :stray }
 }
 
-// A compressed file is a new one, so it can't be a log's file under another name.
-pub fn is_compressed(name: Str) -> Bool {
-  name.cut_last('.').1 is some("gz" | "bz2" | "xz" | "zst" | "lz4" | "zip")
+// Such a file is a new one, and is never read, so it can't be a log's file under another name.
+pub fn has_other_compression(name: Str) -> Bool {
+  name.cut_last('.').1 is some("bz2" | "xz" | "zst" | "lz4" | "zip")
 }
+
+pub fn is_gzipped(name: Str) -> Bool { name.ends_with(".gz") }
+
+pub fn without_gz(name: Str) -> Str { name.trim_suffix(".gz") }
 
 pub fn live_name(label: Str) -> Text { "{label}.log" }
 

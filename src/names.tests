@@ -4,8 +4,14 @@ expect parse("10.0.0.7.log.1")?.label == "10.0.0.7"
 expect parse("a.log.log")?.label == "a.log"
 
 test "other files aren't logs" {
-  name = each("", ".log", "log", "a.txt", "a.logs", "a.log.", "a.log.2.gz", "a.log.old", "a.log.1~")
+  name = each("", ".log", "log", "a.txt", "a.logs", "a.log.", "a.log.old", "a.log.1~")
   expect parse(name) is none
+}
+
+test "only an old file is read when it's compressed, and only if that's by gzip" {
+  old_name = each("a.log.2", "a.log-20270109")
+  expect parse("{old_name}.gz") == parse(old_name)
+  expect parse(each("a.log.gz", "a.log.1.xz", "a.log.1.gz.gz", "a.log.1.gz.tmp")) is none
 }
 
 test "names sort from the oldest to the newest" {

@@ -106,14 +106,18 @@ fn Service.finish_survey(edit self) {
   @next_survey = Clock.monotonic() + @follower.settings.interval
 }
 
-// Returns false if there was nothing to print.
+// Returns false if there was nothing to print or to unpack.
 fn Service.print_some(edit self) -> Bool {
+  steps_before = @follower.unpacking_steps
   stream = tasks.uncanceled(forever, () => @follower.next_lines())
-  if stream.is_empty() { return false }
+  if not stream.is_empty() {
+    // A slow reader is just when files are most at risk, so the surveys go on during the write.
+    (_, write_error) = tasks.race(() => @keep_surveying(), () => write(stream))
+    if write_error is some(error) { fail error }
+  } else if @follower.unpacking_steps == steps_before {
+    return false
+  }
 
-  // A slow reader is just when files are most at risk, so the surveys go on during the write.
-  (_, write_error) = tasks.race(() => @keep_surveying(), () => write(stream))
-  if write_error is some(error) { fail error }
   @state_due = @state_due else (Clock.monotonic() + state_interval)
   true
 }

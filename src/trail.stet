@@ -4,6 +4,7 @@ import ./folder { Excerpt, Handle, Status, opening_size }
 import ./habits { Rotation }
 import ./mark { Mark }
 import ./names { Rank }
+import ./packed { Packed }
 
 // A listing can miss a file that's being renamed, but two in a row don't. So it takes two to
 // believe that a file has gone, or that there's nothing unknown before it.
@@ -17,14 +18,22 @@ pub type Role =
   | generation  // It's read in its turn.
   | late        // It turned up after a newer file had been begun, so it's never read.
 
-// Where a survey found a file, and in what state.
+// Where a survey found a file, and in what state. A gzipped file's size and mark are about its
+// unpacked bytes, and the size is an estimate until it has been measured.
 pub data Sighting {
   name: Text,
   rank: Rank,
   status: Status,
   mark: Mark,
   copy_mark: Mark? = none,  // a copy of this live file, which may be about to be truncated
+  packed: Box<Packed>? = none,
 }
+
+pub fn Sighting.mark_on_disk(self) -> Mark { @packed?.mark else @mark }
+
+pub fn Sighting.size_on_disk(self) -> Size { @packed?.size else @status.size }
+
+pub fn Sighting.status_on_disk(self) -> Status { Status { ..@status, size: @size_on_disk() } }
 
 pub type Finding =
   | listed(Sighting)
@@ -63,6 +72,11 @@ pub fn LogFile.is_settled(self) -> Bool { @listings >= listings_to_be_sure }
 
 pub fn LogFile.is_missing(self) -> Bool { @misses > 0 and @handle is none }
 
+pub fn LogFile.is_unplaced(self) -> Bool { @seen.packed?.stage is some(:unplaced) }
+
+// Returns whether it's gzipped, and can't be read until more is known about it.
+pub fn LogFile.is_pending(self) -> Bool { @seen.packed is some(packed) and not packed.is_measured }
+
 // Returns whether only its handle keeps the file within reach.
 pub fn LogFile.is_pinned(self) -> Bool { @misses > 0 and @handle is not none }
 
@@ -83,26 +97,27 @@ fn LogFile.may_be_mistaken(self) -> Bool { @seen.mark.born is none and @handle i
 // A file that's shorter than it was has been rewritten.
 pub fn LogFile.recognizes(self, excerpt: Excerpt, rank: Rank) -> Bool {
   claim if result {
-    @seen.mark.recognizes(excerpt) and excerpt.status.size >= @seen.status.size
+    @seen.mark_on_disk().recognizes(excerpt) and excerpt.status.size >= @seen.size_on_disk()
   }
 
   // With a birth time or a handle, that's all that it takes. Without, it's enough if the file has
   // stayed live, or has some bytes and isn't live.
-  claim if @seen.mark.recognizes(excerpt) and excerpt.status.size >= @seen.status.size {
+  claim if @seen.mark_on_disk().recognizes(excerpt)
+      and excerpt.status.size >= @seen.size_on_disk() {
     if @seen.mark.born is not none or @handle is not none { result }
       and if rank is :live and @seen.rank is :live and @misses == 0 { result }
-      and if rank is not :live and @seen.status.size > 0 { result }
+      and if rank is not :live and @seen.size_on_disk() > 0 { result }
   }
 
   if @may_be_mistaken() and not @could_have_become(excerpt.status, rank) { return false }
-  excerpt.status.size >= @seen.status.size and @seen.mark.recognizes(excerpt)
+  excerpt.status.size >= @seen.size_on_disk() and @seen.mark_on_disk().recognizes(excerpt)
 }
 
 // Without a birth time, a new file that begins like the old one could pass for it. But a file that
 // has left the live name never comes back, and an empty one elsewhere has nothing to be known by.
 fn LogFile.could_have_become(self, status: Status, rank: Rank) -> Bool {
   if rank is :live { return @seen.rank is :live and @misses == 0 }
-  @seen.status.size > 0 or status == @seen.status
+  @seen.size_on_disk() > 0 or status == @seen.status_on_disk()
 }
 
 fn LogFile.see(edit self, take finding: Finding, edit news: News) {
@@ -401,12 +416,13 @@ fn Trail.note_complete_files(edit self, edit news: News) {
     file == LogFile { ..old @files[index], is_complete: file.is_complete }
   }
 
-  newest =
-    @files.find_last_where(file => file.role is :generation and file.is_settled()) else return
+  newest = @files.find_last_where(
+    file => file.role is :generation and file.is_settled() and not file.is_unplaced()
+  ) else return
   for edit file in @files[..newest] {
     if file.is_missing() or file.is_complete { continue }
     file.is_complete = true
-    if file.role is :generation { news.rotations.push(file.rotation()) }
+    if file.role is :generation and not file.is_unplaced() { news.rotations.push(file.rotation()) }
   }
 }
 
@@ -425,7 +441,8 @@ pub fn Trail.unread(self, role: Role) -> Int {
 }
 
 fn LogFile.holds_up_newer_files(self) -> Bool {
-  @role is :generation and (@unread() > 0 or (@is_missing() and not @is_complete))
+  @is_pending()
+    or (@role is :generation and (@unread() > 0 or (@is_missing() and not @is_complete)))
 }
 
 pub fn LogFile.has_line_to_finish(self) -> Bool {
@@ -434,9 +451,10 @@ pub fn LogFile.has_line_to_finish(self) -> Bool {
 
 // Whether it's late, or has been read as far as it's known to go.
 spec fn LogFile.is_done_with(self) -> Bool {
-  @role is not :generation
-    or (@seen.mark.position >= @seen.status.size
-      and (@is_complete or @misses == 0 or @handle is not none))
+  not @is_pending()
+    and (@role is not :generation
+      or (@seen.mark.position >= @seen.status.size
+        and (@is_complete or @misses == 0 or @handle is not none)))
 }
 
 // Returns the index of the file to read from now, or none if the log has to wait.
@@ -452,9 +470,12 @@ pub fn Trail.next_to_read(self) -> Size? {
       }
   }
 
-  // Nor is it read before two listings have looked for older ones, or if it came late.
+  // Nor is it read before two listings have looked for older ones, if it came late, or if it's
+  // gzipped and its size or place isn't known.
   claim if result is some(next) {
-    @files[next].listings >= 2 and @files[next].role is :generation
+    @files[next].listings >= 2
+      and @files[next].role is :generation
+      and not @files[next].is_pending()
   }
 
   // That file is picked, if it can be found, two listings have shown it, and it's complete or has
@@ -464,6 +485,7 @@ pub fn Trail.next_to_read(self) -> Size? {
       and file.seen.mark.position < file.seen.status.size
       and (file.misses == 0 or file.handle is not none)
       and file.listings >= 2
+      and not file.is_pending()
       and (file.is_complete or file.seen.status.size > file.stalled_at)
     is_first = if @files.any(each => each.has_line_to_finish()) {
       file.is_mid_line and every older in @files[..index] { not older.is_mid_line }
@@ -482,5 +504,33 @@ pub fn Trail.next_to_read(self) -> Size? {
   next = oldest + (@files[oldest..].find_where(file => file.has_line_to_finish()) else 0)
   file = @files[next]
   has_news = file.is_complete or file.seen.status.size > file.stalled_at
-  if file.is_settled() and not file.is_missing() and has_news { next } else { none }
+  if file.is_settled() and not file.is_missing() and not file.is_pending() and has_news {
+    next
+  } else {
+    none
+  }
+}
+
+// Returns the index of the gzipped file to measure now. They're taken from the oldest.
+pub fn Trail.next_to_measure(self) -> Size? {
+  next = try @files.find_where(file => file.is_pending())
+  if @files[next].is_settled() and not @files[next].is_missing() { next } else { none }
+}
+
+// Takes in what a gzipped file has been found to hold.
+pub fn Trail.take_measure(edit self, index: Size, contents: Excerpt, edit news: News) {
+  edit file = @files[index]
+  size = max(contents.status.size, file.seen.mark.position)
+  if file.role is :generation { news.new_bytes += size - file.seen.status.size }
+  file.seen.status.size = size
+  file.seen.mark.refresh(contents)
+  if size == 0 { file.listings = 0 }
+  if file.is_unplaced() and file.is_complete and file.role is :generation {
+    news.rotations.push(file.rotation())
+  }
+
+  edit packed = file.seen.packed else panic("only a gzipped file is measured")
+  packed.is_measured = true
+  packed.stage = :placed
+  @note_complete_files(edit news)
 }

@@ -1,9 +1,10 @@
 // Unpacks a gzipped file a step at a time, and keeps only the bytes that are still wanted.
 import gzip
 import ./folder { opening_size }
+import ./packed { Key }
 
 // The part of a file's unpacked bytes that's at hand.
-pub data Window { opening: List<u8> = [], start: Size = 0, bytes: List<u8> = [] }
+pub data Window { key: Key? = none, opening: List<u8> = [], start: Size = 0, bytes: List<u8> = [] }
 
 pub fn Window.end(self) -> Size { @start + @bytes.size }
 
@@ -22,11 +23,11 @@ pub type Outcome =
 pub unique type Unpacker {
   decompressor: gzip.Decompressor,
   packed_position: Size = 0,
-  pub readonly window: Window = Window {},
+  pub readonly window: Window,
 }
 
-pub fn Unpacker.new() -> Unpacker {
-  Unpacker { decompressor: gzip.Decompressor.new(:gzip, max_unpacked_size) }
+pub fn Unpacker.new(key: Key?) -> Unpacker {
+  Unpacker { decompressor: gzip.Decompressor.new(:gzip, max_unpacked_size), window: Window { key } }
 }
 
 // This is the most that a Size can be, so it's no limit.

@@ -2,7 +2,7 @@ type Count = Int where 1 <= it <= 3000
 
 // Returns all that the file unpacks to, and how it ends.
 fn unpack(packed: [u8], count: Count = 100) -> (List<u8>, Outcome) {
-  var unpacker = Unpacker.new(), all = List<u8>()
+  var unpacker = Unpacker.new(key: none), all = List<u8>()
   loop {
     outcome = unpacker.step(count, packed.size, (start, end) => copy packed[start..end])
     window = unpacker.window

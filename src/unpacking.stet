@@ -1,0 +1,87 @@
+// A log's work on its gzipped files. Each is unpacked once to measure it, and again as it's read.
+// Both go a step in each turn, so that no file keeps the other logs waiting.
+import ./finder { Disturbed }
+import ./followed { FollowedLog }
+import ./measuring { Measuring }
+import ./trail { LogFile }
+import ./unpacker { Unpacker, Window }
+
+// None of this is saved. After a restart, a file is unpacked again as far as its position.
+pub unique type Unpacking { measuring: Measuring? = none, reading: Unpacker? = none }
+
+pub fn Unpacking.new() -> Unpacking { Unpacking {} }
+
+// Takes a step in measuring one file, and one toward the bytes that the log's turn will read.
+// Returns whether either got anywhere.
+pub fn Unpacking.step(edit self, edit log: FollowedLog, turn_size: Size) -> Bool {
+  {
+    // A file that has moved or changed waits for the next survey.
+    has_measured = @measure(edit log, turn_size) catch Disturbed(_) { false }
+    has_read_ahead = @read_ahead(edit log, turn_size) catch Disturbed(_) { false }
+    has_measured or has_read_ahead
+  } catch error {
+    log.note_problem(error)
+    false
+  }
+}
+
+fn Unpacking.measure(edit self, edit log: FollowedLog, turn_size: Size) -> Bool {
+  index = log.trail.next_to_measure() else return false
+  file = log.trail.files[index]
+  if not (@measuring?.can_go_on_with(file.seen) else false) { @measuring = Measuring(file.seen) }
+  edit measuring = @measuring else panic("it has been begun")
+
+  outcome =
+    measuring.step(file.seen, turn_size, (start, end) => read_packed(log.label, file, start, end))
+  if outcome is none { return true }
+
+  log.trail.take_measure(index, measuring.contents(), edit log.news)
+  @measuring = none
+  true
+}
+
+fn Unpacking.read_ahead(edit self, edit log: FollowedLog, turn_size: Size) -> Bool {
+  index = log.trail.next_to_read() else return false
+  file = log.trail.files[index]
+  packed = file.seen.packed else return false
+  start = file.seen.mark.excerpt_start()
+  if not (@reading is some(begun)
+      and begun.window.key == packed.key
+      and begun.window.start <= start) {
+    @reading = Unpacker.new(packed.key)
+  }
+
+  edit reading = @reading else panic("it has been begun")
+  end = min(file.seen.status.size, file.seen.mark.position + turn_size)
+  if reading.window.end() >= end { return false }
+
+  count = min(end - reading.window.end(), turn_size)
+  _ = reading.step(count, packed.size, (from, to) => read_packed(log.label, file, from, to))
+  reading.forget_before(start)
+  true
+}
+
+pub fn Unpacking.window(self) -> read Window {
+  if @reading is some(reading) { reading.window } else { nothing }
+}
+
+const nothing = Window {}
+
+// Frees what a turn has moved past.
+pub fn Unpacking.tidy(edit self, log: FollowedLog) {
+  edit reading = @reading else return
+  file = log.trail.files.first_where(file => file.seen.packed?.key == reading.window.key)
+  if file is some(found) and found.unread() > 0 {
+    reading.forget_before(found.seen.mark.excerpt_start())
+  } else {
+    @reading = none
+  }
+}
+
+fn read_packed(label: Str, file: LogFile, start: Size, end: Size) -> List<u8> {
+  excerpt = finder.read_range(label, file, start, end) else fail Disturbed {}
+  is_as_seen = excerpt.status.size == file.seen.size_on_disk()
+    and excerpt.status.modified == file.seen.status.modified
+  if not is_as_seen { fail Disturbed {} }
+  excerpt.bytes
+}
