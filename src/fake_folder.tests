@@ -25,7 +25,13 @@ pub data Truth { step: Int, written: Map<Origin, Text>, named: Set<Origin>, held
 
 pub fn Truth.can_reach(self, origin: Origin) -> Bool { @named.has(origin) or @held.has(origin) }
 
-data Node { bytes: List<u8> = [], origin: Origin, born: Int, changed: FileTime, modified: Moment }
+pub data Node {
+  bytes: List<u8> = [],
+  origin: Origin,
+  born: Int,
+  changed: FileTime,
+  modified: Moment,
+}
 
 pub shared type FakeFolder {
   pub has_birth_times: Bool = true,

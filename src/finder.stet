@@ -245,7 +245,10 @@ fn packed_sighting(
   rank: Rank,
 ) -> Sighting {
   growth = max(excerpt.status.size - packed.size, 0)
-  if growth > 0 or excerpt.status.modified != before.status.modified { packed.note_change(excerpt) }
+  if growth > 0 or excerpt.status.modified != before.status.modified {
+    packed.note_change(excerpt, Clock.now())
+  }
+
   status = Status { ..excerpt.status, size: before.status.size + growth }
   Sighting { name, rank, status, mark: before.mark, packed: Box.of(packed) }
 }
@@ -260,7 +263,7 @@ fn meet_packed(entry: Entry) -> Sighting {
     rank: entry.rank,
     status: Status { ..excerpt.status, size: max(excerpt.status.size, 1) },
     mark: Mark.new(Excerpt { ..excerpt, opening: [] }),
-    packed: Box.of(Packed.new(excerpt, end)),
+    packed: Box.of(Packed.new(excerpt, end, Clock.now())),
   }
 }
 

@@ -180,6 +180,19 @@ pub fn FollowedLog.has_files_to_unpack(self) -> Bool {
   )
 }
 
+// Takes in what a gzipped file has been found to hold.
+pub fn FollowedLog.take_measure(edit self, index: Size, contents: Excerpt, is_damaged: Bool) {
+  seen = @trail.files[index].seen
+  if is_damaged and seen.packed?.is_damaged != true {
+    Log.line(
+      "manylogs: {seen.name} is damaged, so only its first {contents.status.size} bytes count"
+    )
+    @tally.gaps += 1
+  }
+
+  @trail.take_measure(index, contents, is_damaged, edit @news)
+}
+
 // Reads a file up to `end`. Returns none if it can't be found, or hasn't been unpacked that far.
 pub fn read_on(label: Str, file: LogFile, end: Size, unpacked: Window) -> Excerpt? {
   packed = file.seen.packed else return finder.read_on(label, file, end)

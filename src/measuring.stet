@@ -3,7 +3,7 @@ import ./folder { Excerpt, Status }
 import ./trail { Sighting }
 import ./unpacker { Outcome, Unpacker }
 
-pub unique type Measuring { seen: Sighting, unpacker: Unpacker }
+pub unique type Measuring { seen: Sighting, unpacker: Unpacker, whole_lines_size: Size = 0 }
 
 pub fn Measuring.new(seen: Sighting) -> Measuring {
   Measuring { seen, unpacker: Unpacker.new(seen.packed?.key) }
@@ -16,6 +16,7 @@ pub fn Measuring.can_go_on_with(self, seen: Sighting) -> Bool {
       or seen.status.modified == @seen.status.modified)
 }
 
+// Returns how the file ends, once it has got there.
 pub fn Measuring.step<E>(
   edit self,
   seen: Sighting,
@@ -23,17 +24,24 @@ pub fn Measuring.step<E>(
   read: fn(Size, Size) -> List<u8> fails E,
 ) -> Outcome? {
   @seen = seen
+  start = @unpacker.window.end()
   outcome = @unpacker.step(count, seen.size_on_disk(), read)
+  window = @unpacker.window
+  if window.bytes[start - window.start..].find_last('\n') is some(at) {
+    @whole_lines_size = start + at + 1
+  }
+
   @unpacker.forget_before(@unpacker.window.end())
   outcome
 }
 
-// Returns a look at the start of the unpacked bytes.
-pub fn Measuring.contents(self) -> Excerpt {
+// Returns a look at the start of the unpacked bytes. Of a damaged file, only whole lines count.
+pub fn Measuring.contents(self, is_damaged: Bool) -> Excerpt {
+  size = if is_damaged { @whole_lines_size } else { @unpacker.window.end() }
   Excerpt {
-    status: Status { ..@seen.status, size: @unpacker.window.end() },
+    status: Status { ..@seen.status, size },
     born: @seen.mark.born,
-    opening: @unpacker.window.opening,
+    opening: copy @unpacker.window.opening.first_items(size),
     bytes: [],
   }
 }

@@ -518,7 +518,13 @@ pub fn Trail.next_to_measure(self) -> Size? {
 }
 
 // Takes in what a gzipped file has been found to hold.
-pub fn Trail.take_measure(edit self, index: Size, contents: Excerpt, edit news: News) {
+pub fn Trail.take_measure(
+  edit self,
+  index: Size,
+  contents: Excerpt,
+  is_damaged: Bool,
+  edit news: News,
+) {
   edit file = @files[index]
   size = max(contents.status.size, file.seen.mark.position)
   if file.role is :generation { news.new_bytes += size - file.seen.status.size }
@@ -531,6 +537,11 @@ pub fn Trail.take_measure(edit self, index: Size, contents: Excerpt, edit news: 
 
   edit packed = file.seen.packed else panic("only a gzipped file is measured")
   packed.is_measured = true
+  packed.is_damaged = is_damaged
   packed.stage = :placed
   @note_complete_files(edit news)
+}
+
+pub fn Trail.measure_again(edit self, index: Size) {
+  if edit @files[index].seen.packed is some(packed) { packed.is_measured = false }
 }

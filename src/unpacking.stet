@@ -28,6 +28,7 @@ pub fn Unpacking.step(edit self, edit log: FollowedLog, turn_size: Size) -> Bool
 fn Unpacking.measure(edit self, edit log: FollowedLog, turn_size: Size) -> Bool {
   index = log.trail.next_to_measure() else return false
   file = log.trail.files[index]
+  packed = file.seen.packed else panic("only a gzipped file is measured")
   if not (@measuring?.can_go_on_with(file.seen) else false) { @measuring = Measuring(file.seen) }
   edit measuring = @measuring else panic("it has been begun")
 
@@ -35,7 +36,15 @@ fn Unpacking.measure(edit self, edit log: FollowedLog, turn_size: Size) -> Bool 
     measuring.step(file.seen, turn_size, (start, end) => read_packed(log.label, file, start, end))
   if outcome is none { return true }
 
-  log.trail.take_measure(index, measuring.contents(), edit log.news)
+  if outcome is some(:cut_short) {
+    if packed.may_be_being_written(Clock.now()) { return false }
+
+    // It may have grown since the last survey, which this notices.
+    _ = read_packed(log.label, file, 0, 0)
+  }
+
+  is_damaged = outcome != :whole
+  log.take_measure(index, measuring.contents(is_damaged), is_damaged)
   @measuring = none
   true
 }
@@ -56,8 +65,11 @@ fn Unpacking.read_ahead(edit self, edit log: FollowedLog, turn_size: Size) -> Bo
   if reading.window.end() >= end { return false }
 
   count = min(end - reading.window.end(), turn_size)
-  _ = reading.step(count, packed.size, (from, to) => read_packed(log.label, file, from, to))
+  outcome = reading.step(count, packed.size, (from, to) => read_packed(log.label, file, from, to))
   reading.forget_before(start)
+
+  // It has been damaged since it was measured.
+  if outcome is not none and reading.window.end() < end { log.trail.measure_again(index) }
   true
 }
 
@@ -67,11 +79,11 @@ pub fn Unpacking.window(self) -> read Window {
 
 const nothing = Window {}
 
-// Frees what a turn has moved past.
+// Frees what a turn has moved past, and forgets a file that has changed.
 pub fn Unpacking.tidy(edit self, log: FollowedLog) {
   edit reading = @reading else return
   file = log.trail.files.first_where(file => file.seen.packed?.key == reading.window.key)
-  if file is some(found) and found.unread() > 0 {
+  if file is some(found) and found.unread() > 0 and not found.is_pending() {
     reading.forget_before(found.seen.mark.excerpt_start())
   } else {
     @reading = none

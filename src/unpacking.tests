@@ -2,6 +2,7 @@
 import bytes
 import gzip
 import system { FakeLog }
+import tasks
 import ./fake_folder { FakeFolder, Step }
 import ./folder { Folder }
 import ./followed { Tally }
@@ -146,4 +147,95 @@ test "another scooter waits for one step of a large file, even one that unpacks 
     expect follower.next_lines() + follower.next_lines() == "b\tstill here\n"
     expect follower.unpacking_steps - before <= 2
   }
+}
+
+// It unpacks to "one", "two" and then a line that's cut off.
+fn cut_off() -> List<u8> {
+  second = gzip.compress("three\n")
+  gzip.compress("one\ntwo\nthr") + second[..5]
+}
+
+fn with_wrong_checksum(text: Str) -> List<u8> {
+  var packed = gzip.compress(text)
+  packed[packed.size - 8] ^= 1
+  packed
+}
+
+test "a file that ends early holds up its log until it has gone five seconds unchanged" {
+  Folder.write_bytes("a.log.1.gz", cut_off())
+  Folder.write("a.log", "four\n")
+  var follower = new_follower()
+  expect follower.catch_up() == ""
+  _ = tasks.sleep(4s)
+  Folder.write_bytes("a.log.1.gz", [0])
+  expect follower.catch_up() == ""
+
+  _ = tasks.sleep(4.9s)
+  Folder.apply(:rename("a.log.1.gz", "a.log.2.gz"))
+  expect follower.catch_up() == "" and Log.lines.is_empty()
+  _ = tasks.sleep(0.1s)
+  expect follower.catch_up() == "one two four"
+  expect follower.tally() == Tally { read_bytes: 13, gaps: 1 }
+  expect Log.lines == ["manylogs: a.log.2.gz is damaged, so only its first 8 bytes count"]
+}
+
+test "a file that's finished in time isn't damaged, however it arrives" {
+  packed = gzip.compress(numbers(0, 100))
+  cut = each(0, 5, 50, packed.size - 1)
+  Folder.write_bytes("a.log.1.gz", packed[..cut])
+  Folder.write("a.log", "100\n")
+  var follower = new_follower()
+  expect follower.catch_up() == "" and follower.logs[0].trail.unread(:generation) > 4
+
+  _ = tasks.sleep(4s)
+  Folder.write_bytes("a.log.1.gz", packed[cut..])
+  expect follower.catch_up() == spaced(numbers(0, 101)) and follower.tally().gaps == 0
+}
+
+test "each damaged file is reported once, with one gap, also across renumbering and restarts" {
+  Folder.write("a.log.3.gz", "this is plain text\n")
+  Folder.write_bytes("a.log.2.gz", with_wrong_checksum("one\ntw"))
+  Folder.write_bytes("a.log.1.gz", concat([gzip.compress("two\n"), "and then some junk"]))
+  Folder.write("a.log", "three\n")
+  var follower = new_follower()
+  expect follower.catch_up() == "one two three" and follower.tally().gaps == 3
+
+  follower.restart()
+  Folder.apply(:rename("a.log.3.gz", "a.log.4.gz"))
+  Folder.write("a.log.2.gz", "more junk")
+  expect follower.catch_up() == "" and follower.tally() == Tally { read_bytes: 14, gaps: 3 }
+  expect Log.lines.size == 3
+}
+
+test "a file that's damaged after it was measured doesn't hold up its log" {
+  write_packed("a.log.1.gz", numbers(0, 5000))
+  Folder.write("a.log", "last\n")
+  var follower = new_follower()
+  follower.survey()
+  while follower.next_lines().is_empty() {}
+
+  // This keeps the file's size and times, and the bytes that it's known by.
+  Folder.nodes[Folder.inodes["a.log.1.gz"]].bytes[2000..3000].fill(255)
+  expect follower.catch_up().ends_with(" last") and follower.tally().gaps == 1
+}
+
+test "whatever a gzipped file holds, its log goes on, and it's whole or else reported" (
+  tail: List<u8>,
+  cut: u8,
+) {
+  start = gzip.compress("one\ntwo\n")
+  contents = start.first_items(cut) + tail
+  Folder.write_bytes("a.log.1.gz", contents)
+  Folder.write("a.log", "last\n")
+  var follower = new_follower()
+  early = follower.catch_up()
+  _ = tasks.sleep(5s)
+  expect "{early}{follower.catch_up()}".ends_with("last")
+
+  _ = gzip.decompress(contents) catch _ {
+    expect follower.tally().gaps == 1 and Log.lines.size == 1
+    return
+  }
+
+  expect follower.tally().gaps == 0
 }
