@@ -3,6 +3,7 @@ import io
 import ./finder
 import ./folder { Folder, Handle, Identity }
 import ./followed { FollowedLog }
+import ./goal { Goal }
 import ./holds
 import ./mark { Birth }
 import ./names
@@ -224,12 +225,14 @@ pub fn Follower.next_lines(edit self) -> List<u8> {
   stream
 }
 
-// Returns whether any log has read fewer bytes than its goal, and may have more that it can read.
-pub fn Follower.can_read_toward(self, goals: [Int]) -> Bool {
-  any index, goal in goals {
+// Returns whether any log that hasn't reached its goal, and can be read, passes the test.
+pub fn Follower.has_log_short_of(self, edit goals: [Goal], test: fn(FollowedLog) -> Bool) -> Bool {
+  for index, edit goal in goals {
     log = @logs[index]
-    log.tally.read_bytes < goal and log.problem is none and (log.wants_turn() or log.is_in_doubt())
+    if not goal.is_reached(log) and log.problem is none and test(log) { return true }
   }
+
+  false
 }
 
 // Until the next survey, only logs that have unread bytes in a deleted file get turns.

@@ -1,4 +1,5 @@
 // These tests run the real main on a simulated machine.
+import gzip
 import server/scenarios {
   CommandResult, main_host, read_file, run_command, set_disk_fault, start_command, wait, write_file,
 }
@@ -158,5 +159,71 @@ test "an account that would replace a log, or be followed as one, is refused" {
     expect refusal.exit_code == 1 and refusal.stderr.contains("one of the logs")
     expect run_command("logs --once --account logs/account.tsv").stdout == first_lines
     expect run_command("logs --once --account a.log").stdout == first_lines
+  })
+}
+
+fn with_files(files: [(Str, List<u8>)], scene: fn()) {
+  all = files.map(x => ("logs/{x.0}", copy x.1)) + [("/proc/self/fd/0", List<u8>())]
+  scenarios.run(main, autostart: false, files: all.map(x => (x.0[..], x.1[..])), scene)
+}
+
+fn plain(text: Str) -> List<u8> { copy text.bytes }
+
+test "--once prints all that's in gzipped files, which is more than their size shows" {
+  many = "again\n".repeat(30_000)
+  with_files([("a.log.2.gz", gzip.compress(many)), ("a.log.1.gz", gzip.compress("last\n"))], () => {
+    run = run_command("logs --once")
+    expect run.stdout == "a\tagain\n".repeat(30_000) + "a\tlast\n"
+    expect run.stderr.contains("read_bytes=180005 backlog_bytes=0 late_bytes=0 lost_bytes=0 gaps=0")
+  })
+}
+
+test "a gzipped file doesn't count beside its plain one" {
+  with_files([("a.log.1", plain("one\n")), ("a.log.1.gz", []), ("a.log", plain("two\n"))], () => {
+    run = run_command("logs --once")
+    expect run.exit_code == 0 and run.stdout == "a\tone\na\ttwo\n" and run.stderr.contains("gaps=0")
+  })
+}
+
+test "a gzipped live file and other compressions aren't read" {
+  files = [
+    ("a.log.gz", plain("not an old file\n")),
+    ("a.log.1.xz", plain("another compression\n")),
+    ("b.log.1.zst", plain("another compression\n")),
+    ("a.log", plain("one\n")),
+  ]
+  with_files(files, () => {
+    run = run_command("logs --once")
+    expect run.exit_code == 0 and run.stdout == "a\tone\n" and run.stderr.contains("gaps=0")
+  })
+}
+
+test "a file that isn't gzip is named once, and its gap is remembered" {
+  files = [
+    ("a.log.3", plain("one\n")),
+    ("a.log.2.gz", plain("this is plain text, and is not in the gzip format\n")),
+    ("a.log.1", plain("three\n")),
+    ("a.log", plain("four\n")),
+  ]
+  with_files(files, () => {
+    first = run_command("logs --once --state state")
+    expect first.exit_code == 0 and first.stdout == "a\tone\na\tthree\na\tfour\n"
+    expect first.stderr.contains("a.log.2.gz")
+
+    second = run_command("logs --once --state state")
+    expect second.exit_code == 0 and second.stdout == "" and second.stderr.contains("gaps=1")
+    expect not second.stderr.contains("a.log.2.gz")
+  })
+}
+
+test "--once waits five seconds for files that end early, whatever the interval" {
+  packed = gzip.compress("one\ntwo\nthr")
+  cut_off = copy packed[..packed.size - 8]
+  with_files([("a.log.2.gz", []), ("a.log.1.gz", cut_off), ("a.log", plain("four\n"))], () => {
+    process = start_command("logs --once --interval {each("1s", "1h")}")
+    wait(4.9s)
+    expect process.stdout() == "" and process.wait_for_exit(1s) == 0
+    expect process.stdout() == "a\tone\na\ttwo\na\tfour\n"
+    expect process.stderr().contains("a.log.1.gz") and process.stderr().contains("gaps=2")
   })
 }

@@ -3,6 +3,7 @@ import io
 import tasks
 import ./account
 import ./follower { Follower }
+import ./goal { Goal }
 import ./state { StateFolder }
 
 // How long a stop may spend on reading deleted files.
@@ -13,6 +14,9 @@ const last_write_time = 5s
 
 // How many surveys in a row `--once` spends on finding a file that has moved since the last.
 const max_searches = 3
+
+// How often `--once` looks at a gzipped file that may still be being written.
+const poll_interval = 200ms
 
 // After a crash, this much of the stream may be printed again.
 const state_interval = 10s
@@ -54,14 +58,21 @@ fn Service.print_stream(edit self, is_once: Bool) -> io.Error? {
 fn Service.print_present_lines(edit self) {
   @do_chore(:survey)
   @finish_survey()
-  goals = @follower.logs.map(log => log.tally.read_bytes + log.trail.unread(:generation))
 
-  var searches = 0
-  while tasks.yield_now() and @follower.can_read_toward(goals) {
+  var goals = @follower.logs.map(log => Goal(log)), searches = 0
+  while tasks.yield_now()
+      and @follower.has_log_short_of(edit goals, log => log.wants_turn() or log.is_in_doubt()) {
+    if Clock.monotonic() >= @next_survey { @survey() }
     if @print_some() {
       searches = 0
     } else if searches < max_searches {
       searches += 1
+      @survey()
+    } else if @follower.has_log_short_of(
+      edit goals,
+      log => log.trail.next_to_measure() is not none,
+    ) {
+      _ = tasks.sleep(poll_interval)
       @survey()
     } else {
       return

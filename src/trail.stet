@@ -1,5 +1,6 @@
 // The files that one log has been written to, and the order to read them in.
 import bytes { Bytes }
+import system { FileTime }
 import ./folder { Excerpt, Handle, Status, opening_size }
 import ./habits { Rotation }
 import ./mark { Mark }
@@ -544,4 +545,9 @@ pub fn Trail.take_measure(
 
 pub fn Trail.measure_again(edit self, index: Size) {
   if edit @files[index].seen.packed is some(packed) { packed.is_measured = false }
+}
+
+// Returns when each of the pending files was met.
+pub fn Trail.pending_since(self) -> List<FileTime> {
+  @files.filter_map(file => if file.is_pending() { file.seen.packed?.key.met } else { none })
 }
