@@ -31,7 +31,7 @@ pub fn sort_out(known: [LogFile], edit findings: Findings) {
   if findings.newcomers.is_empty() { return }
 
   for index, file in known {
-    if file.seen.rank is not :live { continue }
+    if file.seen.rank is not :live or (file.is_missing() and file.misses > 1) { continue }
     if findings.known[index] is :listed(live) and was_refilled(file, index, findings) {
       findings.newcomers.push(Sighting { ..live, mark: Mark.new(look_before(live, 0)) })
       findings.known[index] = :not_found
@@ -111,9 +111,10 @@ fn follow_into_copy(file: LogFile, index: Size, edit findings: Findings) {
 
   (place, seen) = best else return
 
-  // This listing may have missed a fuller copy, so the newcomers wait for the next.
+  // This listing may have missed a fuller copy, so the newcomers wait for the next. The trail sees
+  // to that for the gzipped ones, which it has to know of.
   if seen.status.size < file.seen.status.size and file.misses == 0 {
-    return findings.newcomers.clear()
+    return findings.newcomers.retain(other => other.packed is not none)
   }
 
   findings.known[index] = :copied(seen)

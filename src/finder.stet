@@ -78,12 +78,14 @@ pub fn find_files(label: Str, listed: [Text], known: [LogFile]) -> Findings {
 }
 
 // A missing file and the one that took its inode can both be known. The missing one can't come
-// back, even if that inode is truncated and gets its bytes again.
+// back, even if that inode is truncated and gets its bytes again. Nor can one that's sure to have
+// gone, and is only known in case it's in a .gz.
 fn has_been_replaced(file: LogFile, known: [LogFile]) -> Bool {
   file.is_missing()
-    and known.any(
-      other => other.misses == 0 and other.seen.mark.identity == file.seen.mark.identity
-    )
+    and (file.misses > 1
+      or known.any(
+        other => other.misses == 0 and other.seen.mark.identity == file.seen.mark.identity
+      ))
 }
 
 // Returns whether a file of this rank is too new to go before the `later` ones. An empty one shows

@@ -7,7 +7,9 @@ import ./folder { Excerpt, Handle }
 import ./habits { Habits }
 import ./lines
 import ./mark { Birth }
-import ./trail { LogFile, News, Sighting, Trail }
+import ./measuring { Contents }
+import ./origins
+import ./trail { Gap, LogFile, News, Sighting, Trail }
 import ./unpacker { Window }
 
 // A log that's rotated during this many searches in a row is left for the next listing.
@@ -26,19 +28,17 @@ pub data Tally {
 pub data FollowedLog {
   label: Text,
   trail: Trail = Trail {},
-  news: News = News {},  // from the survey that's under way
+  news: News = News {},  // what hasn't been added to the tally yet
   tally: Tally = Tally {},
   habits: Habits = Habits.new(),
-  surveyed_at: Moment? = none,
+  surveyed_at: Moment? = none,  // when a survey last showed how many bytes were new
   read_before_survey: Int = 0,
+  unlearned_bytes: Int = 0,   // what's new since then, which isn't known while a .gz is unplaced
   is_mid_line: Bool = false,  // whether the last thing printed was a piece of a long line
   problem: Text? = none,      // why its files couldn't be read, if they couldn't at the last try
 }
 
-pub FollowedLog is Bytes {
-  skip news
-  skip problem
-}
+pub FollowedLog is Bytes { skip problem }
 
 pub spec fn FollowedLog.holds_unread_bytes(self, handle: Handle) -> Bool {
   any file in @trail.files {
@@ -79,6 +79,7 @@ pub fn FollowedLog.survey(edit self, listed: [Text], taken: Set<Birth> = Set()) 
     @problem = none
     @news.lent_names = findings.lent_names
     @trail.update(findings.known, findings.newcomers, edit @news)
+    if @trail.is_awaiting() { @trail.stop_awaiting(edit @news) }
     return
   }
 }
@@ -109,12 +110,11 @@ pub fn FollowedLog.finish_survey(edit self, now: Moment) {
   }
 
   news = replace(edit @news, News {})
-  seconds = (now - (@surveyed_at else now)).float_seconds()
-  @surveyed_at = now
   @trail.stop_waiting(now)
 
   for rotation in news.rotations { @habits.learn_rotation(rotation) }
-  unseen = @estimate_unseen(news, seconds)
+  @unlearned_bytes += news.new_bytes
+  unseen = if @trail.is_awaiting() { 0 } else { @learn_pace(news.gap, now) }
   @tally.lost_bytes += news.lost_bytes
   @tally.suspected_bytes += unseen
   if news.gap is not none { @tally.gaps += 1 }
@@ -125,19 +125,28 @@ pub fn FollowedLog.finish_survey(edit self, now: Moment) {
   if unseen > 0 {
     Log.line("manylogs: {@label}: may have missed about {unseen} bytes")
   }
+}
+
+// Learns from the time since it last did, and returns an estimate of what a gap hid in that time.
+fn FollowedLog.learn_pace(edit self, gap: Gap?, now: Moment) -> Int {
+  seconds = (now - (@surveyed_at else now)).float_seconds()
+  @surveyed_at = now
+  new_bytes = max(replace(edit @unlearned_bytes, 0), 0)
+  unseen = if gap is some(kind) { @estimate_unseen(kind, new_bytes, seconds) } else { 0 }
 
   // Nothing can be learned from the first survey, or across a clock that was set back.
   read = @tally.read_bytes - replace(edit @read_before_survey, copy @tally.read_bytes)
   if seconds > 0.0 {
-    @habits.growth.add(F64(news.new_bytes) + F64(unseen), seconds)
+    @habits.growth.add(F64(new_bytes) + F64(unseen), seconds)
     @habits.reading.add(F64(read), seconds)
   }
+
+  unseen
 }
 
 // What the log would have written at its usual pace, less what it was seen to write.
-fn FollowedLog.estimate_unseen(self, news: News, seconds: F64) -> Int {
-  gap = news.gap else return 0
-  shortfall = @habits.bytes_per_second() * seconds - F64(news.new_bytes)
+fn FollowedLog.estimate_unseen(self, gap: Gap, new_bytes: Int, seconds: F64) -> Int {
+  shortfall = @habits.bytes_per_second() * seconds - F64(new_bytes)
 
   // A shortfall that's too small to be a whole file is only the pace's wobble.
   if gap is :after_file and shortfall < (@habits.full_size else return 0) / 2.0 { return 0 }
@@ -181,16 +190,15 @@ pub fn FollowedLog.has_files_to_unpack(self) -> Bool {
 }
 
 // Takes in what a gzipped file has been found to hold.
-pub fn FollowedLog.take_measure(edit self, index: Size, contents: Excerpt, is_damaged: Bool) {
+pub fn FollowedLog.take_measure(edit self, index: Size, contents: Contents) {
+  origin = origins.find(@trail.files, index, contents)
   seen = @trail.files[index].seen
-  if is_damaged and seen.packed?.is_damaged != true {
-    Log.line(
-      "manylogs: {seen.name} is damaged, so only its first {contents.status.size} bytes count"
-    )
+  if contents.is_damaged and seen.packed?.is_damaged != true {
+    Log.line("manylogs: {seen.name} is damaged, so only its first {contents.size()} bytes count")
     @tally.gaps += 1
   }
 
-  @trail.take_measure(index, contents, is_damaged, edit @news)
+  @trail.take_measure(index, contents, origin, edit @news)
 }
 
 // Reads a file up to `end`. Returns none if it can't be found, or hasn't been unpacked that far.

@@ -227,3 +227,18 @@ test "--once waits five seconds for files that end early, whatever the interval"
     expect process.stderr().contains("a.log.1.gz") and process.stderr().contains("gaps=2")
   })
 }
+
+test "a run goes on in a file that has been rotated and gzipped since the last" {
+  with_files([("a.log", plain("one\n"))], () => {
+    expect run_command("logs --once --state state").stdout == "a\tone\n"
+    write_file("logs/a.log.2.gz", gzip.compress("one\ntwo\n"))
+    write_file("logs/a.log.1.gz", gzip.compress("three\n"))
+    main_host().run_function(() => io.remove("logs/a.log"))
+    write_file("logs/a.log", "four\n")
+
+    run = run_command("logs --once --state state")
+    expect run.stdout == "a\ttwo\na\tthree\na\tfour\n"
+    expect run.stderr.contains("read_bytes=19 backlog_bytes=0 late_bytes=0 lost_bytes=0 gaps=0")
+    expect run_command("logs --once --state state").stdout == ""
+  })
+}

@@ -123,6 +123,16 @@ pub fn Mark.has_same_bytes(self, excerpt: Excerpt) -> Bool {
   @has_same_opening(excerpt) and @recent.begins(excerpt.bytes)
 }
 
+// How long a file has to be, to have all the bytes that this mark checks.
+pub fn Mark.checked_size(self) -> Size { max(@position, @opening.size) }
+
+// Returns this mark's file with the position of another, whose bytes it has up to there.
+pub fn Mark.at_position_of(self, other: Mark) -> Mark {
+  claim result.position == other.position and result.has_same_inode(self)
+
+  Mark { ..self, position: other.position, recent: other.recent }
+}
+
 // Learns more of the opening of a file that has grown.
 pub fn Mark.refresh(edit self, excerpt: Excerpt) {
   claim self == Mark { ..old self, opening: @opening } and @opening.size == excerpt.opening.size

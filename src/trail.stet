@@ -1,10 +1,14 @@
 // The files that one log has been written to, and the order to read them in.
+part placing
+
 import bytes { Bytes }
 import system { FileTime }
 import ./folder { Excerpt, Handle, Status, opening_size }
 import ./habits { Rotation }
 import ./mark { Mark }
+import ./measuring { Contents }
 import ./names { Rank }
+import ./origins { Origin }
 import ./packed { Packed }
 
 // A listing can miss a file that's being renamed, but two in a row don't. So it takes two to
@@ -60,9 +64,11 @@ pub data LogFile {
   listings: Size = 0,         // how many listings have shown it with something in it
   misses: Size = 0,           // how many listings in a row haven't shown it
   is_complete: Bool = false,  // whether its size was seen after the writer had left it
-  is_linked: Bool = false,    // whether the file that came next is known for sure
+  is_linked: Bool = false,    // whether the file that came next is known for sure, or that's a gap
   stalled_at: Size = 0,       // a size at which only half a line was left to read
   is_mid_line: Bool = false,  // whether the last thing printed from it was a piece of a long line
+  // It has gone, but may be in one of the gzipped files that had been met by this time.
+  awaited: FileTime? = none,
 }
 
 pub LogFile is Bytes { skip handle }
@@ -73,10 +79,7 @@ pub fn LogFile.is_settled(self) -> Bool { @listings >= listings_to_be_sure }
 
 pub fn LogFile.is_missing(self) -> Bool { @misses > 0 and @handle is none }
 
-pub fn LogFile.is_unplaced(self) -> Bool { @seen.packed?.stage is some(:unplaced) }
-
-// Returns whether it's gzipped, and can't be read until more is known about it.
-pub fn LogFile.is_pending(self) -> Bool { @seen.packed is some(packed) and not packed.is_measured }
+fn LogFile.is_out_of_reach(self) -> Bool { @misses >= listings_to_be_sure and @handle is none }
 
 // Returns whether only its handle keeps the file within reach.
 pub fn LogFile.is_pinned(self) -> Bool { @misses > 0 and @handle is not none }
@@ -90,6 +93,7 @@ pub fn LogFile.release(edit self) {
 
 // Returns whether another listing is needed before reading can go on.
 pub fn LogFile.is_in_doubt(self) -> Bool {
+  if @awaited is not none { return false }
   @is_missing() or @misses == 1 or (@listings > 0 and not @is_settled())
 }
 
@@ -293,7 +297,13 @@ pub fn Trail.update(
       }
   }
 
-  if @files.any(file => file.has_just_broken_trail()) { news.gap = news.gap else :after_file }
+  // Where a gzipped file belongs depends on which files have gone, so it waits until that's sure.
+  if newcomers.any(seen => seen.packed is not none) and @has_just_missed() {
+    return @discount_listing()
+  }
+
+  @note_awaited(newcomers)
+  @note_broken_trails(edit news)
   @write_off_gone_files(edit news)
 
   // A newcomer goes after the missing files. But one of those that wasn't settled may be the newer
@@ -343,12 +353,20 @@ fn Trail.note_links(edit self) {
   }
 }
 
-fn LogFile.has_just_broken_trail(self) -> Bool {
-  @misses == listings_to_be_sure and not @is_linked and @role is :generation
+// A file that has gone before the next was known makes a gap, once.
+fn Trail.note_broken_trails(edit self, edit news: News) {
+  for edit file in @files {
+    if file.has_left_folder() and not file.is_linked and file.role is :generation {
+      news.gap = news.gap else :after_file
+      file.is_linked = true
+    }
+  }
 }
 
+fn LogFile.has_left_folder(self) -> Bool { @misses >= listings_to_be_sure and @awaited is none }
+
 fn LogFile.is_gone(self) -> Bool {
-  @misses >= listings_to_be_sure and (@handle is none or (@is_complete and @unread() == 0))
+  @has_left_folder() and (@handle is none or (@is_complete and @unread() == 0))
 }
 
 fn Trail.write_off_gone_files(edit self, edit news: News) {
@@ -359,12 +377,16 @@ fn Trail.write_off_gone_files(edit self, edit news: News) {
     are_read_within_sizes(@files) and news.lost_bytes >= old news.lost_bytes
   }
 
-  // A file that two listings have missed, and that isn't held, no longer holds up its log. If its
-  // writer wasn't seen to leave it, that's a gap.
-  claim every file in @files { file.misses < 2 or file.handle is not none }
+  // A file that two listings have missed, and that isn't held or awaiting a .gz, no longer holds up
+  // its log. If its writer wasn't seen to leave it, that's a gap.
+  claim every file in @files {
+    file.misses < 2 or file.handle is not none or file.awaited is not none
+  }
+
   claim every file in old @files {
     if file.misses >= 2
         and file.handle is none
+        and file.awaited is none
         and file.role is :generation
         and not file.is_complete {
       news.gap is not none
@@ -401,9 +423,13 @@ fn Trail.write_off_gone_files(edit self, edit news: News) {
   }
 }
 
-// Gives up the handles, and with them the files that are known to have been deleted.
+// Gives up the handles, and with them the files that are known to have been deleted. Those that may
+// be in a .gz are left for the next run to look for.
 pub fn Trail.let_go(edit self, edit news: News) {
-  claim every file in @files { file.handle is none and file.misses < 2 }
+  claim every file in @files {
+    file.handle is none and (file.misses < 2 or file.awaited is not none)
+  }
+
   claim unread_in(@files) + news.lost_bytes == unread_in(old @files) + old news.lost_bytes
 
   for edit file in @files { file.handle = none }
@@ -510,44 +536,4 @@ pub fn Trail.next_to_read(self) -> Size? {
   } else {
     none
   }
-}
-
-// Returns the index of the gzipped file to measure now. They're taken from the oldest.
-pub fn Trail.next_to_measure(self) -> Size? {
-  next = try @files.find_where(file => file.is_pending())
-  if @files[next].is_settled() and not @files[next].is_missing() { next } else { none }
-}
-
-// Takes in what a gzipped file has been found to hold.
-pub fn Trail.take_measure(
-  edit self,
-  index: Size,
-  contents: Excerpt,
-  is_damaged: Bool,
-  edit news: News,
-) {
-  edit file = @files[index]
-  size = max(contents.status.size, file.seen.mark.position)
-  if file.role is :generation { news.new_bytes += size - file.seen.status.size }
-  file.seen.status.size = size
-  file.seen.mark.refresh(contents)
-  if size == 0 { file.listings = 0 }
-  if file.is_unplaced() and file.is_complete and file.role is :generation {
-    news.rotations.push(file.rotation())
-  }
-
-  edit packed = file.seen.packed else panic("only a gzipped file is measured")
-  packed.is_measured = true
-  packed.is_damaged = is_damaged
-  packed.stage = :placed
-  @note_complete_files(edit news)
-}
-
-pub fn Trail.measure_again(edit self, index: Size) {
-  if edit @files[index].seen.packed is some(packed) { packed.is_measured = false }
-}
-
-// Returns when each of the pending files was met.
-pub fn Trail.pending_since(self) -> List<FileTime> {
-  @files.filter_map(file => if file.is_pending() { file.seen.packed?.key.met } else { none })
 }

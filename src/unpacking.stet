@@ -2,7 +2,8 @@
 // Both go a step in each turn, so that no file keeps the other logs waiting.
 import ./finder { Disturbed }
 import ./followed { FollowedLog }
-import ./measuring { Measuring }
+import ./measuring { Measuring, Unnoted }
+import ./origins
 import ./trail { LogFile }
 import ./unpacker { Unpacker, Window }
 
@@ -32,9 +33,15 @@ fn Unpacking.measure(edit self, edit log: FollowedLog, turn_size: Size) -> Bool 
   if not (@measuring?.can_go_on_with(file.seen) else false) { @measuring = Measuring(file.seen) }
   edit measuring = @measuring else panic("it has been begun")
 
-  outcome =
-    measuring.step(file.seen, turn_size, (start, end) => read_packed(log.label, file, start, end))
+  positions = origins.positions_to_check(log.trail.files)
+  outcome = measuring.step(
+    file.seen,
+    positions,
+    turn_size,
+    (start, end) => read_packed(log.label, file, start, end),
+  )
   if outcome is none { return true }
+  if log.trail.has_just_missed() { return false }
 
   if outcome is some(:cut_short) {
     if packed.may_be_being_written(Clock.now()) { return false }
@@ -43,8 +50,8 @@ fn Unpacking.measure(edit self, edit log: FollowedLog, turn_size: Size) -> Bool 
     _ = read_packed(log.label, file, 0, 0)
   }
 
-  is_damaged = outcome != :whole
-  log.take_measure(index, measuring.contents(is_damaged), is_damaged)
+  // If a file vanished during the pass, and may be this one, the next pass looks for its place.
+  log.take_measure(index, measuring.contents(is_damaged: outcome != :whole)) catch Unnoted(_) {}
   @measuring = none
   true
 }

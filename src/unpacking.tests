@@ -239,3 +239,146 @@ test "whatever a gzipped file holds, its log goes on, and it's whole or else rep
 
   expect follower.tally().gaps == 0
 }
+
+fn gzip_file(name: Str) {
+  Folder.apply(:pack(name, "{name}.gz"))
+  Folder.apply(:remove(name))
+}
+
+// Rotates as logrotate does with its option `compress`.
+fn rotate_and_gzip(kept: Size = 9) {
+  Folder.apply(:remove("a.log.{kept}.gz"))
+  for n in reverse 1..kept { Folder.apply(:rename("a.log.{n}.gz", "a.log.{n + 1}.gz")) }
+  Folder.apply(:rename("a.log", "a.log.1"))
+  Folder.apply(:create("a.log"))
+  gzip_file("a.log.1")
+}
+
+test "a file that's gzipped is read on from its place, across rotations and restarts" {
+  Folder.has_birth_times = each(true, false)
+  Folder.write("a.log", "one\n")
+  var follower = new_follower()
+  expect follower.catch_up() == "one"
+
+  if each(true, false) { follower.restart() }
+  for line in ["two\n", "three\n"] {
+    Folder.write("a.log", line)
+    rotate_and_gzip()
+  }
+
+  Folder.write("a.log", "four\n")
+  expect follower.catch_up() == "two three four" and follower.tally() == Tally { read_bytes: 19 }
+  follower.restart()
+  expect follower.catch_up() == "" and follower.unpacking_steps == 0
+}
+
+test "a stop while a file's place is being found loses and repeats nothing" {
+  Folder.write("a.log.1", numbers(0, 500))
+  Folder.write("a.log", "500\n")
+  var follower = new_follower(), stream = List<u8>()
+  follower.survey()
+  while stream.size < 2000 { stream.append(follower.next_lines()) }
+
+  gzip_file("a.log.1")
+  follower.survey()
+  for _ in 0..each(0, 10, 35) { stream.append(follower.next_lines()) }
+  follower.restart()
+  expect follower.catch_up() == spaced(numbers(stream.utf8_lossy().lines().size, 501))
+  expect follower.tally() == Tally { read_bytes: numbers(0, 501).size }
+}
+
+test "a .gz without a vanished file's checked bytes is another file, even with its inode" {
+  Folder.has_birth_times = each(true, false)
+  banner = each("", numbers(0, 300))
+  Folder.write("a.log.1", "{banner}one\n")
+  var follower = new_follower()
+  expect follower.catch_up() == spaced("{banner}one")
+
+  Folder.apply(:remove("a.log.1"))
+  write_packed("a.log.1.gz", "{banner}uno\ndos\n")
+  expect Folder.inodes["a.log.1.gz"] == 1 and follower.catch_up() == spaced("{banner}uno\ndos")
+  expect follower.tally().gaps == 1
+}
+
+test "files that have the same bytes go on in the gzipped ones in order" {
+  for name in ["a.log.2", "a.log.1"] { Folder.write(name, "ping\n") }
+  var follower = new_follower()
+  expect follower.catch_up() == "ping ping"
+
+  for name in ["a.log.2", "a.log.1"] { gzip_file(name) }
+  write_packed("a.log.0.gz", "ping\n")
+  expect follower.catch_up() == "ping" and follower.tally() == Tally { read_bytes: 15 }
+}
+
+test "a deleted file with only a banner doesn't take the .gz of the next" {
+  Folder.write("a.log.1", "boot\n")
+  Folder.write("a.log", "boot\none\n")
+  var follower = new_follower()
+  expect follower.catch_up() == "boot boot one"
+
+  Folder.apply(:remove("a.log.1"))
+  for text in ["two\n", "boot\nthree\n"] {
+    Folder.write("a.log", text)
+    rotate_and_gzip()
+  }
+
+  expect follower.catch_up() == "two boot three" and follower.tally().gaps == 0
+}
+
+test "an older .gz that turns up just as a file is gzipped is late" {
+  Folder.write("a.log", "two\n")
+  var follower = new_follower()
+  expect follower.catch_up() == "two"
+
+  Folder.write("a.log", "three\n")
+  rotate_and_gzip()
+  write_packed("a.log.2.gz", "one\n")
+  expect follower.catch_up() == "three" and follower.logs[0].trail.unread(:late) == 4
+}
+
+test "a log that's copied, truncated and gzipped goes on in the copy, with the usual gap" {
+  Folder.write("a.log", "one\n")
+  var follower = new_follower(max_held: each(0, 1))
+  expect follower.catch_up() == "one"
+
+  Folder.write("a.log", "two\n")
+  for step in [:copy_file("a.log", "a.log.1"), Step.truncate("a.log")] { Folder.apply(step) }
+  gzip_file("a.log.1")
+  Folder.write("a.log", "three\n")
+  expect follower.catch_up() == "two three"
+    and follower.tally() == Tally { read_bytes: 14, gaps: 1 }
+}
+
+test "a file that's deleted before its .gz is finished waits for it, even if that's begun again" {
+  Folder.write("a.log.1", "one\n")
+  var follower = new_follower()
+  expect follower.catch_up() == "one"
+
+  packed = gzip.compress("one\ntwo\n")
+  Folder.write_bytes("a.log.1.gz", packed[..12])
+  Folder.apply(:remove("a.log.1"))
+  expect follower.catch_up() == ""
+
+  if each(true, false) {
+    Folder.write_bytes("a.log.1.gz", packed[12..])
+    expect follower.catch_up() == "two" and follower.tally() == Tally { read_bytes: 8 }
+  } else {
+    Folder.write_bytes("temporary", packed)
+    Folder.apply(:rename("temporary", "a.log.1.gz"))
+    expect follower.catch_up() == "two"
+  }
+}
+
+test "a log's pace is learned in unpacked bytes, and not from the files that it began with" {
+  write_packed("a.log.1.gz", numbers(0, 500))
+  var follower = new_follower()
+  for second in 1..=20 {
+    _ = tasks.sleep(1s)
+    Folder.write("a.log", "{second.zero_pad(9)}\n")
+    if second % 5 == 0 { rotate_and_gzip() }
+    _ = follower.catch_up()
+  }
+
+  expect follower.logs[0].habits.bytes_per_second().round() == 10.0
+  expect follower.tally().gaps == 0
+}

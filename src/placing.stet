@@ -1,0 +1,186 @@
+// Gives gzipped files their places in a trail.
+//
+// A survey only sees a new file, and perhaps that a known one has gone. Whether the one has the
+// other's lines can't be told until it has been unpacked, which may take many turns. So it holds up
+// its log as unplaced, and what has gone meanwhile awaits it before being written off.
+part of trail
+
+pub fn LogFile.is_unplaced(self) -> Bool { @seen.packed?.stage is some(:unplaced) }
+
+// Returns whether it's gzipped, and can't be read until more is known about it.
+pub fn LogFile.is_pending(self) -> Bool { @is_unplaced() or @needs_measuring() }
+
+fn LogFile.needs_measuring(self) -> Bool {
+  @seen.packed is some(packed) and not packed.is_measured and not @is_out_of_reach()
+}
+
+// Returns when it was met, if it may yet turn out to have another file's lines.
+fn LogFile.unknown_since(self) -> FileTime? {
+  if @is_unplaced() and @needs_measuring() { @seen.packed?.key.met } else { none }
+}
+
+// Returns when each of the pending files was met.
+pub fn Trail.pending_since(self) -> List<FileTime> {
+  @files.filter_map(file => if file.is_pending() { file.seen.packed?.key.met } else { none })
+}
+
+// Returns the index of the gzipped file to measure now. They're taken from the oldest.
+pub fn Trail.next_to_measure(self) -> Size? {
+  next = try @files.find_where(file => file.needs_measuring())
+  if @files[next].is_settled() and not @files[next].is_missing() { next } else { none }
+}
+
+// Returns whether the last listing missed a file that the next may show again.
+pub fn Trail.has_just_missed(self) -> Bool { @files.any(file => file.misses == 1) }
+
+// A listing whose newcomers are left for the next can't be the one to show that a file has gone.
+fn Trail.discount_listing(edit self) {
+  for edit file in @files {
+    if file.misses == listings_to_be_sure { file.misses -= 1 }
+  }
+}
+
+// A file's .gz is made before the file is deleted, so it has been met by the time that the file is
+// sure to have gone. Not waiting for later ones keeps a busy log from waiting for good.
+fn Trail.note_awaited(edit self, newcomers: [Sighting]) {
+  if not @files.any(file => file.misses == listings_to_be_sure) { return }
+  latest = (
+    @files.filter_map(file => file.unknown_since())
+      + newcomers.filter_map(seen => seen.packed?.key.met)
+  ).max()
+
+  // What awaited a .gz that has been written afresh awaits the new one.
+  is_replaced = @files.any(file => {
+    file.misses == listings_to_be_sure
+      and file.is_unplaced()
+      and newcomers.any(seen => seen.name == file.seen.name)
+  })
+
+  for edit file in @files {
+    if file.misses == listings_to_be_sure or (is_replaced and file.awaited is not none) {
+      file.awaited = latest
+    }
+  }
+}
+
+// Does what was waiting for gzipped files that have since been measured, or have gone.
+pub fn Trail.stop_awaiting(edit self, edit news: News) {
+  if not @has_just_missed() {
+    earliest = @files.filter_map(file => file.unknown_since()).min()
+    for edit file in @files {
+      if not (file.awaited is some(latest) and earliest is some(met) and met <= latest) {
+        file.awaited = none
+      }
+    }
+  }
+
+  @place_new_files(edit news)
+  @note_broken_trails(edit news)
+  @write_off_gone_files(edit news)
+  @note_complete_files(edit news)
+}
+
+pub fn Trail.is_awaiting(self) -> Bool {
+  @files.any(file => file.is_unplaced() or file.awaited is not none)
+}
+
+// A .gz that has no known file's lines is a new file. But it may yet prove older than one that has
+// gone, if that turns up in a newer .gz.
+fn Trail.place_new_files(edit self, edit news: News) {
+  end = @files.find_where(file => file.awaited is not none) else @files.size
+  last_begun = @files.find_last_where(file => file.seen.mark.position > 0) else 0
+  for index in 0..end {
+    edit file = @files[index]
+    if not file.is_unplaced() or not file.packed().is_measured { continue }
+    file.packed().stage = :placed
+    if index < last_begun { file.role = :late }
+    if file.role is :late { continue }
+    news.new_bytes += file.seen.status.size
+    if file.is_complete { news.rotations.push(file.rotation()) }
+  }
+}
+
+fn LogFile.packed(self) -> edit Packed { (@seen.packed else panic("it's gzipped")).value }
+
+// Takes in what the gzipped file at this index holds, and where that came from.
+pub fn Trail.take_measure(
+  edit self,
+  index: Size,
+  contents: Contents,
+  origin: Origin,
+  edit news: News,
+) {
+  @files[index].take_measure(contents, edit news)
+  match origin {
+    :vanished(original) => {
+      heir = @put_before(index, original)
+      @hand_over(heir + 1, heir, contents.end_mark(), edit news)
+    }
+    :new => {}
+  }
+
+  @stop_awaiting(edit news)
+}
+
+// An unplaced file's bytes are only news once it has been placed.
+fn LogFile.take_measure(edit self, contents: Contents, edit news: News) {
+  size = max(contents.size(), @seen.mark.position)
+  if @role is :generation {
+    news.new_bytes += (if @is_unplaced() { 0 } else { size }) - @seen.status.size
+  }
+
+  @seen.status.size = size
+  @seen.mark.refresh(contents.start())
+  if size == 0 { @listings = 0 }
+  @packed().is_measured = true
+  @packed().is_damaged = contents.is_damaged
+}
+
+pub fn Trail.measure_again(edit self, index: Size) { @files[index].packed().is_measured = false }
+
+// Moves a .gz, and the unplaced ones that are older, to just before the file that it was made from.
+// Returns its new index.
+fn Trail.put_before(edit self, index: Size, original: Size) -> Size {
+  if index < original { return index }
+  if @files[index].is_linked { @files[original].is_linked = true }
+  @files[original..index + 1].sort_by(file => not file.is_unplaced())
+  original + @files[original..index + 1].count(file => file.is_unplaced()) - 1
+}
+
+// Goes on in a .gz from where its original had been read to, and forgets the original.
+fn Trail.hand_over(edit self, original: Size, heir: Size, end: Mark, edit news: News) {
+  file = copy @files[original]
+  @files[heir].take_over(file, end, edit news)
+
+  // What was written between the copying and the truncating can't be known.
+  if @was_truncated(file) {
+    @truncated = file.seen.mark
+    news.gap = news.gap else :after_file
+  }
+
+  _ = @files.remove(original)
+}
+
+// Without a birth time, a file with the same inode shows nothing, since gzip frees that for reuse.
+fn Trail.was_truncated(self, file: LogFile) -> Bool {
+  mark = file.seen.mark
+  file.seen.rank is :live
+    and (@truncated?.has_same_inode(mark) == true
+      or (mark.born is not none
+        and @files.any(other => other.misses == 0 and other.seen.mark.has_same_inode(mark))))
+}
+
+// `end` is a mark at the end of this file.
+fn LogFile.take_over(edit self, original: LogFile, end: Mark, edit news: News) {
+  size = end.position
+  seen = original.seen
+  news.lost_bytes += max(seen.status.size - max(size, seen.mark.position), 0)
+  if original.role is :generation { news.new_bytes += max(size - seen.status.size, 0) }
+  @seen.status.size = size
+  @seen.mark = end.at_position_of(seen.mark)
+  @packed().stage = :placed
+  @role = original.role
+  @is_complete = original.is_complete
+  @is_linked = original.is_linked
+  @is_mid_line = original.is_mid_line
+}
