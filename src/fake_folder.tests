@@ -14,7 +14,7 @@ pub type Step =
   | remove(Text)
   | copy_file(Text, Text)
   | truncate(Text)
-  | pack(Text, Text)  // It writes the first file, gzipped, to the second.
+  | pack(Text, Text)  // It writes the first file, gzipped, to the second, with the first's time.
 
 // Where and when a run of bytes was begun. It stays with them when they're renamed or copied, and a
 // file that's truncated gets a new one.
@@ -71,6 +71,7 @@ pub fn FakeFolder.apply(edit self, step: Step) {
     :pack(from, to) => {
       node = @node_of(from)
       @rewrite(to, gzip.compress(node.bytes), node.origin)
+      @nodes[@inodes[to]].modified = node.modified
     }
     :truncate(name) => @rewrite(name, [], @begin(name))
   }

@@ -251,7 +251,8 @@ fn packed_sighting(
     packed.note_change(excerpt, Clock.now())
   }
 
-  status = Status { ..excerpt.status, size: before.status.size + growth }
+  size = if packed.stage is :spare(_) { 0 } else { before.status.size + growth }
+  status = Status { ..excerpt.status, size }
   Sighting { name, rank, status, mark: before.mark, packed: Box.of(packed) }
 }
 

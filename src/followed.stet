@@ -79,7 +79,7 @@ pub fn FollowedLog.survey(edit self, listed: [Text], taken: Set<Birth> = Set()) 
     @problem = none
     @news.lent_names = findings.lent_names
     @trail.update(findings.known, findings.newcomers, edit @news)
-    if @trail.is_awaiting() { @trail.stop_awaiting(edit @news) }
+    if @trail.is_awaiting() or @trail.has_spares() { @trail.stop_awaiting(edit @news) }
     return
   }
 }
@@ -191,7 +191,7 @@ pub fn FollowedLog.has_files_to_unpack(self) -> Bool {
 
 // Takes in what a gzipped file has been found to hold.
 pub fn FollowedLog.take_measure(edit self, index: Size, contents: Contents) {
-  origin = origins.find(@trail.files, index, contents)
+  origin = origins.find(@label, @trail, index, contents)
   seen = @trail.files[index].seen
   if contents.is_damaged and seen.packed?.is_damaged != true {
     Log.line("manylogs: {seen.name} is damaged, so only its first {contents.size()} bytes count")

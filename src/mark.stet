@@ -15,12 +15,31 @@ fn Digest.begins(self, bytes: [u8]) -> Bool {
   bytes.size >= @size and xxh.xxh64(bytes[..@size]) == @hash
 }
 
+// How many of the opening's lines have a hash of their own. These can check a copy that's too short
+// for the opening's hash.
+const checked_lines = 16
+
+// It's 0 where there's no such line.
+type LineHashes = [u16; checked_lines]
+
+fn hash_lines(opening: [u8]) -> LineHashes {
+  var hashes = [u16(0); checked_lines], rest = opening
+  for edit hash in hashes {
+    (line, some(after)) = rest.cut('\n') else break
+    hash = max(u16.wrap(xxh.xxh64(line)), 1)
+    rest = after
+  }
+
+  hashes
+}
+
 pub type Mark {
   pub readonly identity: Identity,
   pub readonly born: Int?,
   pub readonly position: Size,
   opening: Digest,
   recent: Digest,
+  lines: LineHashes? = none,  // Older states don't have these.
 }
   claim @recent.size == min(@position, recent_size)
 
@@ -58,6 +77,7 @@ pub fn Mark.new(excerpt: Excerpt) -> Mark {
     position: 0,
     opening: Digest.of(excerpt.opening),
     recent: Digest.of([]),
+    lines: hash_lines(excerpt.opening),
   }
 }
 
@@ -123,6 +143,16 @@ pub fn Mark.has_same_bytes(self, excerpt: Excerpt) -> Bool {
   @has_same_opening(excerpt) and @recent.begins(excerpt.bytes)
 }
 
+// Returns whether another file, which may be shorter, begins as this one does. It's none if that
+// can't be told.
+pub fn Mark.begins_like(self, excerpt: Excerpt) -> Bool? {
+  if excerpt.opening.size >= @opening.size { return @has_same_opening(excerpt) }
+  ours = try @lines
+  theirs = hash_lines(excerpt.opening)
+  if theirs[0] == 0 { return none }
+  every line in 0..checked_lines { theirs[line] == 0 or theirs[line] == ours[line] }
+}
+
 // How long a file has to be, to have all the bytes that this mark checks.
 pub fn Mark.checked_size(self) -> Size { max(@position, @opening.size) }
 
@@ -135,9 +165,14 @@ pub fn Mark.at_position_of(self, other: Mark) -> Mark {
 
 // Learns more of the opening of a file that has grown.
 pub fn Mark.refresh(edit self, excerpt: Excerpt) {
-  claim self == Mark { ..old self, opening: @opening } and @opening.size == excerpt.opening.size
+  claim self == Mark { ..old self, opening: @opening, lines: @lines }
+    and @opening.size == excerpt.opening.size
   claim every contents: List<u8> {
     if (old self).fits(contents) and excerpt.shows(contents, @excerpt_start()) { @fits(contents) }
+  }
+
+  if @lines is none or @opening.size != excerpt.opening.size {
+    @lines = hash_lines(excerpt.opening)
   }
 
   @opening = Digest.of(excerpt.opening)

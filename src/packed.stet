@@ -13,6 +13,8 @@ pub data Key { identity: Identity, met: FileTime }
 pub type Stage =
   | unplaced  // What it's to its log isn't known until it has been measured.
   | placed
+  // It's a copy of a known file, and counts as empty until that has gone. The mark is at its end.
+  | spare(Mark)
 
 // `mark` and `size` are about the bytes on disk, so a survey never has to unpack anything.
 pub data Packed {
@@ -23,6 +25,7 @@ pub data Packed {
   stage: Stage = :unplaced,
   is_measured: Bool = false,  // whether it has been unpacked since it last changed
   is_damaged: Bool = false,
+  read_to: Mark? = none,  // where its original had been read to, if that's past its end
 }
 
 // The excerpt runs up to `end`. A mark at the file's end covers its checksum.

@@ -11,7 +11,10 @@ pub fn LogFile.is_unplaced(self) -> Bool { @seen.packed?.stage is some(:unplaced
 pub fn LogFile.is_pending(self) -> Bool { @is_unplaced() or @needs_measuring() }
 
 fn LogFile.needs_measuring(self) -> Bool {
-  @seen.packed is some(packed) and not packed.is_measured and not @is_out_of_reach()
+  @seen.packed is some(packed)
+    and not packed.is_measured
+    and packed.stage is not :spare(_)
+    and not @is_out_of_reach()
 }
 
 // Returns when it was met, if it may yet turn out to have another file's lines.
@@ -75,6 +78,7 @@ pub fn Trail.stop_awaiting(edit self, edit news: News) {
   }
 
   @place_new_files(edit news)
+  @move_to_spares(edit news)
   @note_broken_trails(edit news)
   @write_off_gone_files(edit news)
   @note_complete_files(edit news)
@@ -116,6 +120,11 @@ pub fn Trail.take_measure(
       heir = @put_before(index, original)
       @hand_over(heir + 1, heir, contents.end_mark(), edit news)
     }
+    :copy(original) => {
+      heir = @put_before(index, original)
+      @files[heir + 1].spare = @files[heir].packed().key
+      @files[heir].set_aside(contents.end_mark())
+    }
     :new => {}
   }
 
@@ -124,6 +133,11 @@ pub fn Trail.take_measure(
 
 // An unplaced file's bytes are only news once it has been placed.
 fn LogFile.take_measure(edit self, contents: Contents, edit news: News) {
+  // A file that was shorter than what had been read has grown.
+  if @packed().read_to.take() is some(read_to) and read_to.begins_like(contents.start()) != false {
+    @go_on_from(read_to, contents.end_mark())
+  }
+
   size = max(contents.size(), @seen.mark.position)
   if @role is :generation {
     news.new_bytes += (if @is_unplaced() { 0 } else { size }) - @seen.status.size
@@ -145,6 +159,40 @@ fn Trail.put_before(edit self, index: Size, original: Size) -> Size {
   if @files[index].is_linked { @files[original].is_linked = true }
   @files[original..index + 1].sort_by(file => not file.is_unplaced())
   original + @files[original..index + 1].count(file => file.is_unplaced()) - 1
+}
+
+fn LogFile.set_aside(edit self, end: Mark) {
+  @packed().stage = :spare(end)
+  @seen.status.size = 0
+  @listings = 0
+  @is_complete = true
+  @is_linked = true
+}
+
+pub fn Trail.has_spares(self) -> Bool { @files.any(file => file.spare is not none) }
+
+// Returns the index of a file's spare copy, and a mark at its end.
+pub fn Trail.find_spare(self, file: LogFile) -> (Size, Mark)? {
+  key = try file.spare
+  index =
+    try @files.find_where(other => other.seen.packed?.key == key and not other.is_out_of_reach())
+  some(:spare(end)) = @files[index].seen.packed?.stage else return none
+  (index, end)
+}
+
+fn Trail.has_listed_spare(self, file: LogFile) -> Bool {
+  @find_spare(file) is some((index, _)) and @files[index].misses == 0
+}
+
+fn Trail.move_to_spares(edit self, edit news: News) {
+  for index in reverse 0..@files.size {
+    (spare, end) = @find_spare(@files[index]) else {
+      @files[index].spare = none
+      continue
+    }
+
+    if @files[index].is_finished() { @hand_over(index, spare, end, edit news) }
+  }
 }
 
 // Goes on in a .gz from where its original had been read to, and forgets the original.
@@ -177,10 +225,20 @@ fn LogFile.take_over(edit self, original: LogFile, end: Mark, edit news: News) {
   news.lost_bytes += max(seen.status.size - max(size, seen.mark.position), 0)
   if original.role is :generation { news.new_bytes += max(size - seen.status.size, 0) }
   @seen.status.size = size
-  @seen.mark = end.at_position_of(seen.mark)
+  @go_on_from(seen.packed?.read_to else seen.mark, end)
+  @listings = if size > 0 { listings_to_be_sure } else { 0 }
   @packed().stage = :placed
   @role = original.role
   @is_complete = original.is_complete
   @is_linked = original.is_linked
   @is_mid_line = original.is_mid_line
+}
+
+fn LogFile.go_on_from(edit self, read_to: Mark, end: Mark) {
+  if read_to.position <= end.position {
+    @seen.mark = end.at_position_of(read_to)
+  } else {
+    @seen.mark = end
+    @packed().read_to = read_to
+  }
 }

@@ -9,7 +9,7 @@ import ./mark { Mark }
 import ./measuring { Contents }
 import ./names { Rank }
 import ./origins { Origin }
-import ./packed { Packed }
+import ./packed { Key, Packed }
 
 // A listing can miss a file that's being renamed, but two in a row don't. So it takes two to
 // believe that a file has gone, or that there's nothing unknown before it.
@@ -69,6 +69,7 @@ pub data LogFile {
   is_mid_line: Bool = false,  // whether the last thing printed from it was a piece of a long line
   // It has gone, but may be in one of the gzipped files that had been met by this time.
   awaited: FileTime? = none,
+  spare: Key? = none,  // a gzipped copy to go on in, if it goes and no better one turns up
 }
 
 pub LogFile is Bytes { skip handle }
@@ -349,14 +350,19 @@ fn Trail.admit(edit self, take sighting: Sighting, edit news: News) {
 // one was known, that listing has all the files between them.
 fn Trail.note_links(edit self) {
   for index in 0..@files.size - 1 {
-    if @files[index].misses == 0 { @files[index].is_linked = true }
+    if @files[index].misses == 0 or @has_listed_spare(@files[index]) {
+      @files[index].is_linked = true
+    }
   }
 }
 
 // A file that has gone before the next was known makes a gap, once.
 fn Trail.note_broken_trails(edit self, edit news: News) {
   for edit file in @files {
-    if file.has_left_folder() and not file.is_linked and file.role is :generation {
+    if file.has_left_folder()
+        and file.spare is none
+        and not file.is_linked
+        and file.role is :generation {
       news.gap = news.gap else :after_file
       file.is_linked = true
     }
@@ -365,7 +371,9 @@ fn Trail.note_broken_trails(edit self, edit news: News) {
 
 fn LogFile.has_left_folder(self) -> Bool { @misses >= listings_to_be_sure and @awaited is none }
 
-fn LogFile.is_gone(self) -> Bool {
+fn LogFile.is_gone(self) -> Bool { @is_finished() and @spare is none }
+
+fn LogFile.is_finished(self) -> Bool {
   @has_left_folder() and (@handle is none or (@is_complete and @unread() == 0))
 }
 
@@ -377,16 +385,17 @@ fn Trail.write_off_gone_files(edit self, edit news: News) {
     are_read_within_sizes(@files) and news.lost_bytes >= old news.lost_bytes
   }
 
-  // A file that two listings have missed, and that isn't held or awaiting a .gz, no longer holds up
-  // its log. If its writer wasn't seen to leave it, that's a gap.
+  // A file that two listings have missed, and that isn't held or perhaps in a .gz, no longer holds
+  // up its log. If its writer wasn't seen to leave it, that's a gap.
   claim every file in @files {
-    file.misses < 2 or file.handle is not none or file.awaited is not none
+    file.misses < 2 or file.handle is not none or file.awaited is not none or file.spare is not none
   }
 
   claim every file in old @files {
     if file.misses >= 2
         and file.handle is none
         and file.awaited is none
+        and file.spare is none
         and file.role is :generation
         and not file.is_complete {
       news.gap is not none
@@ -433,6 +442,7 @@ pub fn Trail.let_go(edit self, edit news: News) {
   claim unread_in(@files) + news.lost_bytes == unread_in(old @files) + old news.lost_bytes
 
   for edit file in @files { file.handle = none }
+  @move_to_spares(edit news)
   @write_off_gone_files(edit news)
 }
 

@@ -382,3 +382,106 @@ test "a log's pace is learned in unpacked bytes, and not from the files that it 
   expect follower.logs[0].habits.bytes_per_second().round() == 10.0
   expect follower.tally().gaps == 0
 }
+
+test "lines written to a held file after it was gzipped and deleted still come, once" {
+  Folder.now = Clock.now()  // Or else it would seem to have been quiet for years.
+  Folder.write("a.log", "one\n")
+  var follower = new_follower(max_held: 2)
+  expect follower.catch_up() == "one"
+
+  inode = Folder.inodes["a.log"]
+  Folder.write("a.log", "two\nthr")
+  rotate_and_gzip()
+  expect follower.catch_up() == "two"
+
+  Folder.nodes[inode].bytes.extend("ee\nfour\n")
+  expect follower.catch_up() == "three four"
+  Folder.write("a.log", "five\n")
+  expect follower.catch_up() == "five" and follower.catch_up() == ""
+  expect follower.tally() == Tally { read_bytes: 24 } and not Folder.held.values().has(inode)
+}
+
+test "what a stop leaves unread in a held file is read from its .gz by the next run" {
+  Folder.write("a.log", numbers(0, 100))
+  var follower = new_follower(max_held: 2), stream = List<u8>()
+  follower.survey()
+  rotate_and_gzip()
+  follower.survey()
+  for _ in 0..each(0, 2, 5) { stream.append(follower.next_lines()) }
+  follower.restart()
+  expect follower.catch_up() == spaced(numbers(stream.utf8_lossy().lines().size, 100))
+  expect follower.tally() == Tally { read_bytes: numbers(0, 100).size }
+}
+
+test "a live file that's packed directly is read once, and then goes on in its .gz" {
+  Folder.has_birth_times = each(true, false)
+  Folder.write("a.log", "one\n")
+  var follower = new_follower(max_held: each(0, 2))
+  if each(true, false) { follower.survey() }
+
+  Folder.write("a.log", "two\n")
+  Folder.apply(:pack("a.log", "a.log.1.gz"))
+  expect follower.catch_up() == "one two" and follower.logs[0].trail.unread(:late) == 0
+
+  Folder.write("a.log", "three\n")
+  expect follower.catch_up() == "three"
+  Folder.apply(:remove("a.log"))
+  Folder.write("a.log", "four\n")
+  expect follower.catch_up() == "four" and follower.tally() == Tally { read_bytes: 19 }
+}
+
+test "an old .gz that the live file begins like isn't taken for its copy" {
+  Folder.write("a.log", "ping\n")
+  Folder.now += 1s
+  Folder.apply(:rename("a.log", "a.log.1"))
+  Folder.write("a.log", "ping\n")
+  gzip_file("a.log.1")
+  var follower = new_follower()
+  expect follower.catch_up() == "ping ping"
+}
+
+test "what a shorter .gz lacks is lost unless it has been read, and nothing is repeated" {
+  size = each(1, 20, 500)
+  is_read = each(true, false)
+  Folder.write("a.log.1", numbers(0, size))
+  var follower = new_follower()
+  expect follower.catch_up() == spaced(numbers(0, size))
+
+  Folder.write("a.log.1", "extra\n")
+  if is_read { expect follower.catch_up() == "extra" } else { follower.survey() }
+  Folder.apply(:remove("a.log.1"))
+  Folder.now += 1s
+  write_packed("a.log.1.gz", numbers(0, size))
+  expect follower.catch_up() == "" and follower.tally().gaps == 0
+  expect follower.tally().lost_bytes == if is_read { 0 } else { 6 }
+}
+
+test "a shorter .gz with other lines is another file, even if it has the same banner" {
+  banner = each("", "boot\n", numbers(0, 300))
+  Folder.write("a.log", "{banner}a long line\n")
+  var follower = new_follower()
+  _ = follower.catch_up()
+
+  Folder.apply(:remove("a.log"))
+  Folder.now += 1s
+  write_packed("a.log.1.gz", "{banner}two\n")
+  Folder.write("a.log", "{banner}three\n")
+  expect follower.catch_up() == spaced("{banner}two\n{banner}three")
+}
+
+test "a damaged .gz of a file that was read repeats nothing, even if it's finished later" {
+  Folder.write("a.log.1", numbers(0, 500))
+  var follower = new_follower()
+  expect follower.catch_up() == spaced(numbers(0, 500))
+
+  packed = gzip.compress(numbers(0, 502))
+  cut = each(3, 100, packed.size / 2)
+  Folder.write_bytes("a.log.1.gz", packed[..cut])
+  Folder.apply(:remove("a.log.1"))
+  follower.survey()
+  _ = tasks.sleep(5s)
+  expect follower.catch_up() == "" and follower.tally().gaps == 1
+
+  Folder.write_bytes("a.log.1.gz", packed[cut..])
+  expect follower.catch_up() == "500 501" and follower.tally().gaps == 1
+}
