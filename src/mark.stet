@@ -143,6 +143,12 @@ pub fn Mark.has_same_bytes(self, excerpt: Excerpt) -> Bool {
   @has_same_opening(excerpt) and @recent.begins(excerpt.bytes)
 }
 
+// Returns whether two excerpts, up to this position, agree on the bytes that come before it.
+pub fn Mark.is_reached_alike(self, ours: Excerpt, theirs: Excerpt) -> Bool {
+  @recent.begins(theirs.bytes)
+    and ours.opening.first_items(@position) == theirs.opening.first_items(@position)
+}
+
 // Returns whether another file, which may be shorter, begins as this one does. It's none if that
 // can't be told.
 pub fn Mark.begins_like(self, excerpt: Excerpt) -> Bool? {

@@ -2,7 +2,8 @@
 import system { FileTime }
 import ./finder { Disturbed }
 import ./folder { Excerpt }
-import ./measuring { Contents }
+import ./mark { Mark }
+import ./measuring { Contents, Unnoted }
 import ./trail { LogFile, Sighting, Trail }
 
 // The numbers are indexes in the trail.
@@ -11,10 +12,17 @@ pub type Origin =
   | vanished(Size)  // It has that file's checked bytes, and takes its place.
   // It's a copy of a file that can still be read, or else one that's too short to check.
   | copy(Size)
+  // It has what was read of that file, which has been truncated since. The mark is at its new
+  // start.
+  | refilled(Size, Mark)
 
 // Returns the positions at which the pass through a .gz has to note its bytes.
 pub fn positions_to_check(files: [LogFile]) -> List<Size> {
-  files.filter_map(file => if file.is_missing() { file.seen.mark.position } else { none })
+  files.filter_map(file => if file.is_missing() or file.may_be_refilled {
+    file.seen.mark.position
+  } else {
+    none
+  })
 }
 
 pub fn find(label: Str, trail: Trail, index: Size, contents: Contents) -> Origin {
@@ -25,37 +33,77 @@ pub fn find(label: Str, trail: Trail, index: Size, contents: Contents) -> Origin
       and contents.fits(trail.files[original].seen.mark)
   }
 
-  files = trail.files
-  if not files[index].is_unplaced() { return :new }
-  nameless = neighbors(files, index)
+  if not trail.files[index].is_unplaced() { return :new }
+  nameless = neighbors(trail.files, index)
+  find_best_fit(label, trail, nameless, contents)
+    else find_longer_original(trail, nameless, contents)
+    else find_live_original(label, trail, index + 1, contents)
+    else find_refilled(label, trail.files, index, contents)
+    else find_left_empty(trail.files, index)
+    else :new
+}
 
-  // Of those that fit, it's the one with the most checked bytes, and then the oldest. A .gz is
-  // seldom made from another, so plain files come first.
-  best = nameless
+// Of those that fit, it's the one with the most checked bytes, and then the oldest. A .gz is seldom
+// made from another, so plain files come first.
+fn find_best_fit(label: Str, trail: Trail, nameless: [Size], contents: Contents) -> Origin? {
+  files = trail.files
+  best = try nameless
     .filter(at => if files[at].is_missing() {
       files[at].seen.mark.checked_size() > 0 and contents.fits(files[at].seen.mark)
     } else {
       needs_spare(trail, at, contents) and is_copy(label, files[at], contents)
     })
     .max_by(at => (files[at].seen.packed is none, bytes_checked(files[at], contents), -at))
-  if best is some(original) {
-    return if files[original].is_missing() { :vanished(original) } else { :copy(original) }
-  }
+  if files[best].is_missing() { :vanished(best) } else { :copy(best) }
+}
 
-  shortened = nameless
-    .filter(at => needs_spare(trail, at, contents) and is_shorter_copy(files, at, contents))
-    .min_by(at => files[at].seen.packed is not none)
-  if shortened is some(original) { return :copy(original) }
+fn find_longer_original(trail: Trail, nameless: [Size], contents: Contents) -> Origin? {
+  :copy(
+    try nameless
+      .filter(at => needs_spare(trail, at, contents) and is_shorter_copy(trail.files, at, contents))
+      .min_by(at => trail.files[at].seen.packed is not none)
+  )
+}
 
-  next = index + 1
-  if files.get(next) is some(live) and live.seen.rank is :live and live.misses == 0 {
-    is_of_live_file = needs_spare(trail, next, contents)
-      and may_be_younger(contents.start(), live.seen)
-      and is_copy(label, live, contents)
-    if is_of_live_file { return :copy(next) }
-  }
+// The newest old file may have been packed straight from the live one, which is about to go.
+fn find_live_original(label: Str, trail: Trail, next: Size, contents: Contents) -> Origin? {
+  live = try trail.files.get(next)
+  is_original = live.seen.rank is :live
+    and live.misses == 0
+    and needs_spare(trail, next, contents)
+    and may_be_younger(contents.start(), live.seen)
+    and is_copy(label, live, contents)
+  if is_original { :copy(next) } else { none }
+}
 
-  :new
+// There's no position to get wrong in a file that was left empty, but its place keeps a second
+// writer's lines from being late.
+fn find_left_empty(files: [LogFile], index: Size) -> Origin? {
+  file = try files.get(index - 1)
+  is_original = file.is_missing()
+    and file.is_complete
+    and file.seen.status.size == 0
+    and file.seen.packed is none
+  if is_original { :vanished(index - 1) } else { none }
+}
+
+// A live file that was last seen empty, or with only a banner, still looks the same after it has
+// been truncated and written to, and so does a later copy. But then a .gz has what was read, and
+// goes on differently.
+fn find_refilled(label: Str, files: [LogFile], index: Size, contents: Contents) -> Origin? {
+  next = index + try files[index..].find_where(file => is_in_the_way(file) or file.may_be_refilled)
+  file = files[next]
+  mark = file.seen.mark
+  if not file.may_be_refilled or file.misses > 0 or contents.size() <= mark.position { return none }
+  if file.seen.rank is :live and not may_be_younger(contents.start(), file.seen) { return none }
+
+  // With nothing read, there's only a gap to count. That's not sure without birth times.
+  if mark.position == 0 and (file.seen.rank is not :live or mark.born is none) { return none }
+
+  ours = finder.read_range(label, file, 0, 0) else fail Disturbed {}
+  theirs = contents.before(mark.position) else fail Unnoted {}
+  if not mark.is_reached_alike(ours, theirs) or is_copy(label, file, contents) { return none }
+  :refilled(next, Mark.new(ours))
 }
 
 fn bytes_checked(file: LogFile, contents: Contents) -> Size {

@@ -71,6 +71,7 @@ pub fn Trail.stop_awaiting(edit self, edit news: News) {
   if not @has_just_missed() {
     earliest = @files.filter_map(file => file.unknown_since()).min()
     for edit file in @files {
+      if earliest is none { file.may_be_refilled = false }
       if not (file.awaited is some(latest) and earliest is some(met) and met <= latest) {
         file.awaited = none
       }
@@ -125,6 +126,7 @@ pub fn Trail.take_measure(
       @files[heir + 1].spare = @files[heir].packed().key
       @files[heir].set_aside(contents.end_mark())
     }
+    :refilled(original, start) => @split(original, index, start, contents.end_mark(), edit news)
     :new => {}
   }
 
@@ -207,6 +209,30 @@ fn Trail.hand_over(edit self, original: Size, heir: Size, end: Mark, edit news: 
   }
 
   _ = @files.remove(original)
+}
+
+// Moves a file's position to the .gz that has its earlier lines, and begins the file again.
+fn Trail.split(edit self, original: Size, heir: Size, start: Mark, end: Mark, edit news: News) {
+  file = copy @files[original]
+  @files[heir].go_on_from(file.seen.mark, end)
+  @files[heir].packed().stage = :placed
+  @files[heir].is_mid_line = file.is_mid_line
+  @files[original] = LogFile {
+    ..file,
+    seen: Sighting { ..file.seen, mark: start },
+    stalled_at: 0,
+    is_mid_line: false,
+    spare: none,
+    may_be_refilled: false,
+  }
+
+  // They only seemed late.
+  for edit between in @files[heir..original] { between.role = :generation }
+  news.new_bytes += end.position
+  if file.seen.rank is :live {
+    @truncated = start
+    if not @files[heir].packed().is_damaged { news.gap = news.gap else :after_file }
+  }
 }
 
 // Without a birth time, a file with the same inode shows nothing, since gzip frees that for reuse.

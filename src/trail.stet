@@ -70,6 +70,8 @@ pub data LogFile {
   // It has gone, but may be in one of the gzipped files that had been met by this time.
   awaited: FileTime? = none,
   spare: Key? = none,  // a gzipped copy to go on in, if it goes and no better one turns up
+  // It was live when a .gz turned up, so what was read of it may have moved there unnoticed.
+  may_be_refilled: Bool = false,
 }
 
 pub LogFile is Bytes { skip handle }
@@ -276,6 +278,7 @@ pub fn Trail.update(
     }
   }
 
+  has_packed = newcomers.any(seen => seen.packed is not none)
   for index, finding in take findings {
     invariant if old news.gap is not none
         or (old findings)[..index].any(each => each is :copied(_)) {
@@ -285,7 +288,11 @@ pub fn Trail.update(
     edit file = @files[index]
     is_truncated = finding is :copied(_) or (finding is :not_found and file.handle is not none)
     if is_truncated { @truncated = file.seen.mark }
+    was_live = file.seen.rank is :live
     file.see(finding, edit news)
+    if has_packed and was_live and file.misses == 0 and (is_truncated or file.seen.rank is :live) {
+      file.may_be_refilled = true
+    }
   }
 
   spec found = @files
@@ -299,9 +306,7 @@ pub fn Trail.update(
   }
 
   // Where a gzipped file belongs depends on which files have gone, so it waits until that's sure.
-  if newcomers.any(seen => seen.packed is not none) and @has_just_missed() {
-    return @discount_listing()
-  }
+  if has_packed and @has_just_missed() { return @discount_listing() }
 
   @note_awaited(newcomers)
   @note_broken_trails(edit news)

@@ -485,3 +485,46 @@ test "a damaged .gz of a file that was read repeats nothing, even if it's finish
   Folder.write_bytes("a.log.1.gz", packed[cut..])
   expect follower.catch_up() == "500 501" and follower.tally().gaps == 1
 }
+
+fn copy_and_truncate(name: Str) {
+  for step in [:copy_file("a.log", name), Step.truncate("a.log")] { Folder.apply(step) }
+}
+
+test "a log that's truncated and begins the same again goes on in its gzipped copies" {
+  Folder.has_birth_times = each(true, false)
+  Folder.write("a.log", "boot\n")
+  var follower = new_follower()
+  expect follower.catch_up() == "boot"
+
+  for (name, line) in [("a.log-1", "one"), ("a.log-2", "two"), ("a.log-3", "three")] {
+    Folder.write("a.log", "{line}\n")
+    copy_and_truncate(name)
+    Folder.write("a.log", "boot\n")
+  }
+
+  for name in ["a.log-1", "a.log-2", "a.log-3"][..each(1..=3)] { gzip_file(name) }
+  expect follower.catch_up() == "one boot two boot three boot"
+  expect follower.tally().gaps > 0 and follower.tally().lost_bytes == 0
+}
+
+test "a log that was last seen empty has a gap when it's copied, truncated and gzipped" {
+  Folder.write("a.log", "")
+  var follower = new_follower()
+  follower.survey()
+
+  Folder.write("a.log", "one\n")
+  copy_and_truncate("a.log.1")
+  gzip_file("a.log.1")
+  expect follower.catch_up() == "one" and follower.tally() == Tally { read_bytes: 4, gaps: 1 }
+}
+
+test "a slow writer's lines in an old file that was last seen empty aren't late" {
+  Folder.write("a.log.1", "")
+  Folder.write("a.log", "two\n")
+  var follower = new_follower()
+  expect follower.catch_up() == "two"
+
+  Folder.write("a.log.1", "one\n")
+  gzip_file("a.log.1")
+  expect follower.catch_up() == "one"
+}
