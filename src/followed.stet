@@ -189,6 +189,16 @@ pub fn FollowedLog.has_files_to_unpack(self) -> Bool {
   )
 }
 
+// If more has been read than the known files account for, any .gz so far may have the rest.
+pub fn FollowedLog.note_forgotten_files(edit self) {
+  var rest = @tally.read_bytes
+  for file in @trail.files {
+    if rest > 0 { rest -= file.seen.mark.position }
+  }
+
+  if rest > 0 { @trail.forgotten_until = @surveyed_at }
+}
+
 // Takes in what a gzipped file has been found to hold.
 pub fn FollowedLog.take_measure(edit self, index: Size, contents: Contents) {
   origin = origins.find(@label, @trail, index, contents)

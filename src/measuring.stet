@@ -91,12 +91,17 @@ pub fn Measuring.contents(self, is_damaged: Bool) -> Contents {
   size = if is_damaged { @whole_lines_size } else { @unpacker.window.end() }
   var noted = copy @noted
   noted[size] = if is_damaged { @before_last_newline } else { @bytes_before(size) }
-  first = Excerpt {
+  Contents { is_damaged, first: @look_at_first(size), noted }
+}
+
+// Returns a look at the start of what has been unpacked so far.
+pub fn Measuring.start(self) -> Excerpt { @look_at_first(@unpacker.window.end()) }
+
+fn Measuring.look_at_first(self, size: Size) -> Excerpt {
+  Excerpt {
     status: Status { ..@seen.status, size },
     born: @seen.mark.born,
     opening: copy @unpacker.window.opening.first_items(size),
     bytes: [],
   }
-
-  Contents { is_damaged, first, noted }
 }

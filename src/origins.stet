@@ -1,7 +1,7 @@
 // Works out which of a log's files a .gz was made from, by its unpacked bytes.
 import system { FileTime }
 import ./finder { Disturbed }
-import ./folder { Excerpt }
+import ./folder { Excerpt, opening_size }
 import ./mark { Mark }
 import ./measuring { Contents, Unnoted }
 import ./trail { LogFile, Sighting, Trail }
@@ -34,13 +34,40 @@ pub fn find(label: Str, trail: Trail, index: Size, contents: Contents) -> Origin
   }
 
   if not trail.files[index].is_unplaced() { return :new }
-  nameless = neighbors(trail.files, index)
+  var nameless = neighbors(trail.files, index)
+
+  // A .gz that was there when a file was last seen can only be its copy if it has nothing more.
+  if trail.may_have_printed(trail.files[index]) {
+    nameless.retain(
+      at => contents.size() <= trail.files[at].seen.status.size
+        and trail.files[at].seen.mark.begins_like(contents.start()) == true
+    )
+    return find_best_fit(label, trail, nameless, contents)
+      else find_live_original(label, trail, index + 1, contents)
+      else :new
+  }
+
   find_best_fit(label, trail, nameless, contents)
     else find_longer_original(trail, nameless, contents)
     else find_live_original(label, trail, index + 1, contents)
     else find_refilled(label, trail.files, index, contents)
     else find_left_empty(trail.files, index)
     else :new
+}
+
+// Returns whether a .gz that opens like this is sure to be late, so that it needn't be unpacked any
+// further. An upgrade would otherwise have to get through each log's whole history.
+pub fn is_history(trail: Trail, index: Size, start: Excerpt) -> Bool {
+  trail.files[index].is_unplaced()
+    and trail.may_have_printed(trail.files[index])
+    and start.opening.size == opening_size
+    and not trail.files.any(
+      file => file.seen.mark.checked_size() > 0
+        and not file.is_unplaced()
+        and file.role is :generation
+        and file.seen.mark.has_same_opening(start)
+        and file.seen.status.size >= start.status.size
+    )
 }
 
 // Of those that fit, it's the one with the most checked bytes, and then the oldest. A .gz is seldom

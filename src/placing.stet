@@ -95,14 +95,23 @@ fn Trail.place_new_files(edit self, edit news: News) {
   end = @files.find_where(file => file.awaited is not none) else @files.size
   last_begun = @files.find_last_where(file => file.seen.mark.position > 0) else 0
   for index in 0..end {
+    is_late = index < last_begun or @may_have_printed(@files[index])
     edit file = @files[index]
     if not file.is_unplaced() or not file.packed().is_measured { continue }
     file.packed().stage = :placed
-    if index < last_begun { file.role = :late }
+    if is_late { file.role = :late }
     if file.role is :late { continue }
     news.new_bytes += file.seen.status.size
     if file.is_complete { news.rotations.push(file.rotation()) }
   }
+}
+
+// Returns whether this .gz is old enough for an earlier release to have printed its lines.
+pub fn Trail.may_have_printed(self, file: LogFile) -> Bool {
+  until = @forgotten_until else return false
+  (file.seen.mark.born.map(born => FileTime.from_nanos(born).moment())
+      else file.seen.status.modified)
+    <= until
 }
 
 fn LogFile.packed(self) -> edit Packed { (@seen.packed else panic("it's gzipped")).value }
@@ -150,6 +159,16 @@ fn LogFile.take_measure(edit self, contents: Contents, edit news: News) {
   if size == 0 { @listings = 0 }
   @packed().is_measured = true
   @packed().is_damaged = contents.is_damaged
+}
+
+// Leaves a file that will be late with the estimate of its size.
+pub fn Trail.take_as_history(edit self, index: Size, start: Excerpt, edit news: News) {
+  edit file = @files[index]
+  if file.role is :generation { news.new_bytes -= file.seen.status.size }
+  file.role = :late
+  file.seen.mark.refresh(start)
+  file.packed().is_measured = true
+  @stop_awaiting(edit news)
 }
 
 pub fn Trail.measure_again(edit self, index: Size) { @files[index].packed().is_measured = false }

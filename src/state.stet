@@ -8,10 +8,23 @@ data Saved { logs: List<FollowedLog> }
 
 Saved is Bytes {
   is_saved = true
+  version = 3
+
+  // Version 2 forgot a file once it was gzipped.
+  fn upgrade(take old: SavedV2) -> Saved {
+    var logs = take old.logs
+    for edit log in logs { log.note_forgotten_files() }
+    Saved { logs }
+  }
+}
+
+data SavedV2 { logs: List<FollowedLog> }
+
+SavedV2 is Bytes {
   version = 2
 
   // Version 1 didn't say which file a log's unfinished line was in.
-  fn upgrade(take old: SavedV1) -> Saved {
+  fn upgrade(take old: SavedV1) -> SavedV2 {
     var logs = take old.logs
     for edit log in logs {
       begun = log.trail.files.find_last_where(file => file.seen.mark.position > 0) else continue
@@ -19,7 +32,7 @@ Saved is Bytes {
       file.is_mid_line = log.is_mid_line and file.seen.mark.position < file.seen.status.size
     }
 
-    Saved { logs }
+    SavedV2 { logs }
   }
 }
 

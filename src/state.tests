@@ -19,3 +19,13 @@ test "an unfinished line in a state of version 1 goes on in the newest file that
   expect saved.logs[0].trail.files.map(file => (file.seen.mark.position, file.is_mid_line))
     == [(4, false), (65536, true)]
 }
+
+test "a state from before gzip was read notes if it has forgotten a file that was read" {
+  contents = codec.from_hex(version_1.lines().join("")) else panic("it's hex")
+  var log = (bytes.try_decode<Saved>(contents) else panic("it reads")).logs[0]
+  expect log.trail.forgotten_until is none
+
+  _ = log.trail.files.remove(0)
+  saved = bytes.try_decode<Saved>(bytes.encode(SavedV2 { logs: [log] })) else panic("it reads")
+  expect log.surveyed_at is not none and saved.logs[0].trail.forgotten_until == log.surveyed_at
+}

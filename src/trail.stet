@@ -200,6 +200,8 @@ pub data News {
 pub data Trail {
   files: List<LogFile> = [],
   truncated: Mark? = none,  // the last file that was found to have been truncated
+  // Until this time, an earlier release may have printed a file and then lost it to gzip.
+  forgotten_until: Moment? = none,
 }
 
 // Holding a file doesn't save it from being truncated, and what was truncated once will be again.

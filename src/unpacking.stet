@@ -40,7 +40,15 @@ fn Unpacking.measure(edit self, edit log: FollowedLog, turn_size: Size) -> Bool 
     turn_size,
     (start, end) => read_packed(log.label, file, start, end),
   )
-  if outcome is none { return true }
+  if outcome is none {
+    if origins.is_history(log.trail, index, measuring.start()) {
+      log.trail.take_as_history(index, measuring.start(), edit log.news)
+      @measuring = none
+    }
+
+    return true
+  }
+
   if log.trail.has_just_missed() { return false }
 
   if outcome is some(:cut_short) {

@@ -528,3 +528,52 @@ test "a slow writer's lines in an old file that was last seen empty aren't late"
   gzip_file("a.log.1")
   expect follower.catch_up() == "one"
 }
+
+// Goes on from a state in which the gzipped files aren't known, as an earlier release left it.
+fn Follower.upgrade(edit self) {
+  var logs = copy @logs
+  for edit log in logs {
+    log.trail.files.retain(file => file.seen.packed is none)
+    log.note_forgotten_files()
+  }
+
+  self = @with_logs(logs)
+  _ = tasks.sleep(1s)
+  Folder.now = Clock.now()
+}
+
+test "lines printed under an old state don't come again from a .gz, but newer ones come" {
+  Folder.has_birth_times = each(true, false)
+  banner = each("", "boot\n")
+  Folder.write("a.log", "{banner}one\n")
+  var follower = new_follower()
+  _ = follower.catch_up()
+  rotate_and_gzip()
+  Folder.write("a.log", banner)
+  _ = follower.catch_up()
+  follower.upgrade()
+
+  Folder.write("a.log", "two\n")
+  if each(true, false) { rotate_and_gzip() }
+  expect follower.catch_up() == "two" and follower.logs[0].trail.unread(:late) == banner.size + 4
+}
+
+test "an upgrade unpacks just the start of a .gz that may have been printed" {
+  write_packed("a.log.1.gz", numbers(0, 5000))
+  var follower = new_follower()
+  _ = follower.catch_up()
+  follower.upgrade()
+
+  Folder.write("a.log", "new\n")
+  expect follower.catch_up() == "new" and follower.unpacking_steps < 50
+  expect follower.logs[0].trail.unread(:late) > 0
+}
+
+test "a .gz that no earlier release can have printed is read after an upgrade" {
+  Folder.write("a.log.2", "one\n")
+  var follower = new_follower()
+  expect follower.catch_up() == "one"
+  write_packed("a.log.1.gz", "two\n")
+  follower.upgrade()
+  expect follower.catch_up() == "two"
+}
