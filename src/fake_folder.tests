@@ -15,6 +15,7 @@ pub type Step =
   | copy_file(Text, Text)
   | truncate(Text)
   | pack(Text, Text)  // It writes the first file, gzipped, to the second, with the first's time.
+  | pack_half(Text, Text)
 
 // Where and when a run of bytes was begun. It stays with them when they're renamed or copied, and a
 // file that's truncated gets a new one.
@@ -36,6 +37,7 @@ pub data Node {
 pub shared type FakeFolder {
   pub has_birth_times: Bool = true,
   pub now: Moment = Moment.epoch(),
+  pub step_time: Duration = 0s,  // how far each step moves the clock
   pub denied: List<Text> = [],
   // These steps happen by themselves, a few at a time, during the follower's calls.
   pub pending: Deque<Step> = Deque(),
@@ -51,6 +53,7 @@ pub shared type FakeFolder {
 
 pub fn FakeFolder.apply(edit self, step: Step) {
   @step_count += 1
+  @now += @step_time
   match step {
     :create(name) => _ = @inode_of(name)
     :append(name, text) => {
@@ -72,6 +75,11 @@ pub fn FakeFolder.apply(edit self, step: Step) {
       node = @node_of(from)
       @rewrite(to, gzip.compress(node.bytes), node.origin)
       @nodes[@inodes[to]].modified = node.modified
+    }
+    :pack_half(from, to) => {
+      node = @node_of(from)
+      packed = gzip.compress(node.bytes)
+      @rewrite(to, copy packed[..packed.size / 2], node.origin)
     }
     :truncate(name) => @rewrite(name, [], @begin(name))
   }

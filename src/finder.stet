@@ -49,7 +49,7 @@ pub fn find_files(label: Str, listed: [Text], known: [LogFile]) -> Findings {
 
   // If two files could still claim one entry, the newer asks first.
   for index, file in reverse known {
-    if has_been_replaced(file, known) { continue }
+    if has_been_replaced(known, index) { continue }
     entry = unclaimed.get(file.seen.mark.identity) else {
       if look_through_handle(file) is some(seen) { findings[index] = :only_held(seen) }
       continue
@@ -70,7 +70,9 @@ pub fn find_files(label: Str, listed: [Text], known: [LogFile]) -> Findings {
   newcomers = unknown.map(entry => meet(entry))
 
   // A newcomer's place is decided by the ranks, so they all have to be from the same moment.
-  if not newcomers.is_empty() and not is_same_arrangement(entries, look_up(label, listed, known)) {
+  // And only a search that nothing moved under can show that a file has no .gz.
+  needs_stillness = not newcomers.is_empty() or known.any(file => file.misses == 1)
+  if needs_stillness and not is_same_arrangement(entries, look_up(label, listed, known)) {
     fail Disturbed {}
   }
 
@@ -80,12 +82,12 @@ pub fn find_files(label: Str, listed: [Text], known: [LogFile]) -> Findings {
 // A missing file and the one that took its inode can both be known. The missing one can't come
 // back, even if that inode is truncated and gets its bytes again. Nor can one that's sure to have
 // gone, and is only known in case it's in a .gz.
-fn has_been_replaced(file: LogFile, known: [LogFile]) -> Bool {
+fn has_been_replaced(known: [LogFile], index: Size) -> Bool {
+  file = known[index]
   file.is_missing()
-    and (file.misses > 1
-      or known.any(
-        other => other.misses == 0 and other.seen.mark.identity == file.seen.mark.identity
-      ))
+    and (file.misses > 1 or any at, other in known {
+      (other.misses == 0 or at > index) and other.seen.mark.identity == file.seen.mark.identity
+    })
 }
 
 // Returns whether a file of this rank is too new to go before the `later` ones. An empty one shows
@@ -109,24 +111,14 @@ fn look_up(label: Str, listed: [Text], known: [LogFile]) -> List<Entry> {
     if not wanted.has(name) { wanted.add(name) }
   }
 
-  // A missing file's copy has no last name. So before that file is written off, the search goes on
-  // past the number that a rotation has just left empty.
-  if known.any(file => file.is_missing()) {
-    wanted.extend(wanted.filter_map(name => names.parse_as(label, name).next_name()))
-  }
-
   var ranked = wanted.map(name => (copy name, names.parse_as(label, name)))
   ranked.sort_with((a, b) => b.1.rank.is_older_than(a.1.rank))
 
-  // A quiet log with no gzipped file is spared a lookup. Nothing is read or written off without
-  // one.
-  may_be_gzipped = listed.any(name => names.is_gzipped(name))
-    or known.any(file => file.is_in_doubt() or file.seen.packed is not none)
-
+  reach = reach_for(listed, known)
   var entries = List<Entry>()
   for (name, parsed) in ranked {
     if entry_at(name, parsed.rank, may_be_gzipped: true) is some(entry) { entries.push(entry) }
-    look_beyond(parsed, wanted, may_be_gzipped, edit entries)
+    look_beyond(parsed, wanted, reach, edit entries)
   }
 
   entries.sort_with((a, b) => a.rank.is_older_than(b.rank))
@@ -173,17 +165,30 @@ fn place_stamps_among_numbers(edit entries: List<Entry>) {
   if number is not none { entries.sort_with((a, b) => a.rank.is_older_than(b.rank)) }
 }
 
+// How hard to look for numbers that the listing didn't have.
+type Reach =
+  | plain_files  // This spares a quiet log a lookup. Nothing is begun or written off by it.
+  | gzipped_too
+  // A missing file's copy or .gz has no last name. So before that file is written off, the search
+  // goes on past the number that a rotation has just left empty.
+  | past_a_hole
+
+fn reach_for(listed: [Text], known: [LogFile]) -> Reach {
+  if known.any(file => file.misses == 1) { return :past_a_hole }
+  may_be_gzipped = listed.any(name => names.is_gzipped(name))
+    or known.any(file => file.is_in_doubt() or file.seen.packed is not none)
+  if may_be_gzipped { :gzipped_too } else { :plain_files }
+}
+
 // Adds the files that have moved on from this name to numbers that the listing didn't have.
-fn look_beyond(
-  start: names.LogName,
-  wanted: Set<Text>,
-  may_be_gzipped: Bool,
-  edit entries: List<Entry>,
-) {
-  var last = start
+fn look_beyond(start: names.LogName, wanted: Set<Text>, reach: Reach, edit entries: List<Entry>) {
+  var last = start, is_after_hole = false
   while last.next_name() is some(name) and not wanted.has(name) {
     last = names.parse(name) else return
-    entries.push(entry_at(name, last.rank, may_be_gzipped) else return)
+    found = entry_at(name, last.rank, may_be_gzipped: reach is not :plain_files)
+    if found is none and (is_after_hole or reach is not :past_a_hole) { return }
+    is_after_hole = found is none
+    if found is some(entry) { entries.push(entry) }
   }
 }
 
@@ -256,7 +261,7 @@ fn packed_sighting(
   Sighting { name, rank, status, mark: before.mark, packed: Box.of(packed) }
 }
 
-// Even an empty one may be about to get lines, so its size is never guessed to be 0.
+// Its size on disk is the first estimate.
 fn meet_packed(entry: Entry) -> Sighting {
   end = entry.status.size
   excerpt = look_inside(entry, Mark.start_of_excerpt_before(end), end)
@@ -264,7 +269,7 @@ fn meet_packed(entry: Entry) -> Sighting {
   Sighting {
     name: entry.name,
     rank: entry.rank,
-    status: Status { ..excerpt.status, size: max(excerpt.status.size, 1) },
+    status: excerpt.status,
     mark: Mark.new(Excerpt { ..excerpt, opening: [] }),
     packed: Box.of(Packed.new(excerpt, end, Clock.now())),
   }

@@ -111,7 +111,7 @@ fn Follower.list_by_log(edit self) -> List<List<Text>> {
     and every index, log in old @logs { @logs[index].trail == log.trail }
 
   var by_log = List.filled(@logs.size, List<Text>()), unfamiliar = List<Text>()
-  for name in take list_folder() {
+  for name in take @list_with_care() {
     if names.parse(name) is some(parsed) and @indexes.get(parsed.label) is some(index) {
       by_log[index].push(name)
     } else if not names.has_other_compression(name) {
@@ -162,6 +162,15 @@ fn Follower.index_of(edit self, label: Str) -> Size {
   @indexes[label] = @logs.size
   @logs.push(FollowedLog { label })
   @logs.size - 1
+}
+
+// Two listings in a row can both miss a file, if it's renamed during one and gzipped during the
+// other. So one that has to settle a doubt takes in the names of another.
+fn Follower.list_with_care(self) -> List<Text> {
+  listed = list_folder()
+  is_enough = not @logs.any(log => log.trail.has_just_missed())
+    and not (listed.any(name => names.is_gzipped(name)) and @logs.any(log => log.is_in_doubt()))
+  if is_enough { listed } else { Set.of(listed + list_folder()).keys() }
 }
 
 fn list_folder() -> List<Text> {

@@ -34,7 +34,7 @@ pub fn find(label: Str, trail: Trail, index: Size, contents: Contents) -> Origin
   }
 
   if not trail.files[index].is_unplaced() { return :new }
-  var nameless = neighbors(trail.files, index)
+  var nameless = neighbors(trail.files, index, contents)
 
   // A .gz that was there when a file was last seen can only be its copy if it has nothing more.
   if trail.may_have_printed(trail.files[index]) {
@@ -70,25 +70,28 @@ pub fn is_history(trail: Trail, index: Size, start: Excerpt) -> Bool {
     )
 }
 
-// Of those that fit, it's the one with the most checked bytes, and then the oldest. A .gz is seldom
-// made from another, so plain files come first.
+// Of those that fit, it's the one with the most checked bytes, and then the oldest.
 fn find_best_fit(label: Str, trail: Trail, nameless: [Size], contents: Contents) -> Origin? {
   files = trail.files
   best = try nameless
     .filter(at => if files[at].is_missing() {
-      files[at].seen.mark.checked_size() > 0 and contents.fits(files[at].seen.mark)
+      files[at].seen.mark.checked_size() > 0
+        and not has_full_spare(trail, at)
+        and contents.fits(files[at].seen.mark)
     } else {
-      needs_spare(trail, at, contents) and is_copy(label, files[at], contents)
+      needs_spare(trail, at, contents)
+        and (contents.size() >= files[at].seen.status.size or may_be_shorter(files, at, contents))
+        and is_copy(label, files[at], contents)
     })
-    .max_by(at => (files[at].seen.packed is none, bytes_checked(files[at], contents), -at))
+    .max_by(at => (bytes_checked(files[at], contents), -at))
   if files[best].is_missing() { :vanished(best) } else { :copy(best) }
 }
 
 fn find_longer_original(trail: Trail, nameless: [Size], contents: Contents) -> Origin? {
   :copy(
-    try nameless
-      .filter(at => needs_spare(trail, at, contents) and is_shorter_copy(trail.files, at, contents))
-      .min_by(at => trail.files[at].seen.packed is not none)
+    try nameless.first_where(
+      at => needs_spare(trail, at, contents) and is_shorter_copy(trail.files, at, contents)
+    )
   )
 }
 
@@ -133,14 +136,21 @@ fn find_refilled(label: Str, files: [LogFile], index: Size, contents: Contents) 
   :refilled(next, Mark.new(ours))
 }
 
+// A file that was just as long counts as checked to its end.
 fn bytes_checked(file: LogFile, contents: Contents) -> Size {
-  if file.is_missing() { file.seen.mark.checked_size() } else { contents.size() }
+  is_partly_checked = file.is_missing() and file.seen.status.size != contents.size()
+  if is_partly_checked { file.seen.mark.checked_size() } else { contents.size() }
 }
 
 // A file has one spare, which only a longer one replaces.
 fn needs_spare(trail: Trail, index: Size, contents: Contents) -> Bool {
   (_, end) = trail.find_spare(trail.files[index]) else return true
   contents.size() > end.position
+}
+
+fn has_full_spare(trail: Trail, index: Size) -> Bool {
+  trail.find_spare(trail.files[index]) is some((_, end))
+    and end.position >= trail.files[index].seen.status.size
 }
 
 // A copy begins and ends with bytes that the file, which can still be read, has too.
@@ -152,23 +162,29 @@ fn is_copy(label: Str, file: LogFile, contents: Contents) -> Bool {
   )
 }
 
-// A .gz lacks what was written after it was made, or what came after its damage. Then only its
-// opening can be checked, and if that isn't enough, its time has to show that it was made in time.
+// Only the opening of a .gz can be checked if it's shorter than what was read.
 fn is_shorter_copy(files: [LogFile], index: Size, contents: Contents) -> Bool {
-  seen = files[index].seen
-  if not files[index].is_missing() or contents.size() >= seen.mark.checked_size() { return false }
-  start = contents.start()
-  was_made_in_time =
-    contents.is_damaged or (contents.size() > 0 and made_at(start) <= seen.status.changed)
-  is_alike = seen.mark.begins_like(start) else return was_made_in_time and seen.packed is none
-  is_shared = any at, other in files {
+  file = files[index]
+  if not file.is_missing() or contents.size() >= file.seen.mark.checked_size() { return false }
+  is_alike = file.seen.mark.begins_like(contents.start())
+    else return file.seen.packed is none and has_cause_to_be_shorter(file, contents)
+  is_alike and may_be_shorter(files, index, contents)
+}
+
+// If another of the log's files begins the same way, an opening isn't enough to go by.
+fn may_be_shorter(files: [LogFile], index: Size, contents: Contents) -> Bool {
+  has_cause_to_be_shorter(files[index], contents) or not any at, other in files {
     at != index
       and other.seen.mark.checked_size() > 0
       and not other.is_unplaced()
-      and other.seen.mark.begins_like(start) == true
+      and other.seen.mark.begins_like(contents.start()) == true
   }
+}
 
-  is_alike and (was_made_in_time or not is_shared)
+// A .gz lacks what was written after it was made, and what came after its damage.
+fn has_cause_to_be_shorter(file: LogFile, contents: Contents) -> Bool {
+  contents.is_damaged
+    or (contents.size() > 0 and made_at(contents.start()) <= file.seen.status.changed)
 }
 
 // gzip gives its file the time of the original's last write.
@@ -186,12 +202,19 @@ fn may_be_younger(excerpt: Excerpt, live: Sighting) -> Bool {
 
 // Returns the files without a name whose place this one could take, from the oldest. It can't pass
 // one that's still listed. The one after it counts if it was live, as that may be packed directly.
-fn neighbors(files: [LogFile], index: Size) -> List<Size> {
+fn neighbors(files: [LogFile], index: Size, contents: Contents) -> List<Size> {
   start = files[..index].find_last_where(file => is_in_the_way(file)).map(at => at + 1) else 0
-  end = if files.get(index + 1)?.seen.rank is some(:live) { index + 2 } else { index }
-  List
+  is_next_live = files.get(index + 1) is some(next)
+    and next.seen.rank is :live
+    and may_be_younger(contents.start(), next.seen)
+  end = if is_next_live { index + 2 } else { index }
+  nameless = List
     .filled_by(end - start, n => Size(start + n))
-    .filter(at => files[at].misses > 0 and not files[at].is_unplaced())
+    .filter(at => files[at].may_be_in(files[index]))
+
+  // A .gz is seldom made from another. One that goes along with a plain file is just the oldest.
+  plain = nameless.filter(at => files[at].seen.packed is none)
+  if plain.is_empty() { nameless } else { plain }
 }
 
 fn is_in_the_way(file: LogFile) -> Bool {

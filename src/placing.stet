@@ -17,6 +17,9 @@ fn LogFile.needs_measuring(self) -> Bool {
     and not @is_out_of_reach()
 }
 
+// Even an empty file takes some bytes to gzip, so this one's are still to come.
+fn LogFile.is_only_begun(self) -> Bool { @needs_measuring() and @seen.size_on_disk() == 0 }
+
 // Returns when it was met, if it may yet turn out to have another file's lines.
 fn LogFile.unknown_since(self) -> FileTime? {
   if @is_unplaced() and @needs_measuring() { @seen.packed?.key.met } else { none }
@@ -52,11 +55,10 @@ fn Trail.note_awaited(edit self, newcomers: [Sighting]) {
       + newcomers.filter_map(seen => seen.packed?.key.met)
   ).max()
 
-  // What awaited a .gz that has been written afresh awaits the new one.
-  is_replaced = @files.any(file => {
-    file.misses == listings_to_be_sure
-      and file.is_unplaced()
-      and newcomers.any(seen => seen.name == file.seen.name)
+  // What awaited a .gz that has been written afresh awaits the new one. In a rotation, more goes.
+  is_replaced = @files.all(file => {
+    file.misses != listings_to_be_sure
+      or (file.is_unplaced() and newcomers.any(seen => seen.name == file.seen.name))
   })
 
   for edit file in @files {
@@ -66,15 +68,25 @@ fn Trail.note_awaited(edit self, newcomers: [Sighting]) {
   }
 }
 
+// Returns whether this file has left the folder, and may have been gzipped to the other.
+pub fn LogFile.may_be_in(self, other: LogFile) -> Bool {
+  if @is_unplaced() { return false }
+  @is_pinned()
+    or (@awaited is some(latest) and other.unknown_since() is some(met) and met <= latest)
+}
+
 // Does what was waiting for gzipped files that have since been measured, or have gone.
 pub fn Trail.stop_awaiting(edit self, edit news: News) {
   if not @has_just_missed() {
     earliest = @files.filter_map(file => file.unknown_since()).min()
     for edit file in @files {
       if earliest is none { file.may_be_refilled = false }
-      if not (file.awaited is some(latest) and earliest is some(met) and met <= latest) {
-        file.awaited = none
-      }
+      latest = file.awaited else continue
+      if earliest is some(met) and met <= latest { continue }
+      file.awaited = none
+
+      // The listings that settled those files have looked for older ones than this too.
+      if file.seen.status.size > 0 { file.listings = listings_to_be_sure }
     }
   }
 
@@ -233,25 +245,30 @@ fn Trail.hand_over(edit self, original: Size, heir: Size, end: Mark, edit news: 
 // Moves a file's position to the .gz that has its earlier lines, and begins the file again.
 fn Trail.split(edit self, original: Size, heir: Size, start: Mark, end: Mark, edit news: News) {
   file = copy @files[original]
-  @files[heir].go_on_from(file.seen.mark, end)
-  @files[heir].packed().stage = :placed
-  @files[heir].is_mid_line = file.is_mid_line
-  @files[original] = LogFile {
-    ..file,
-    seen: Sighting { ..file.seen, mark: start },
-    stalled_at: 0,
-    is_mid_line: false,
-    spare: none,
-    may_be_refilled: false,
-  }
-
-  // They only seemed late.
-  for edit between in @files[heir..original] { between.role = :generation }
-  news.new_bytes += end.position
   if file.seen.rank is :live {
     @truncated = start
     if not @files[heir].packed().is_damaged { news.gap = news.gap else :after_file }
   }
+
+  // If nothing had been read, the .gz is a new file like any other.
+  @files[original].may_be_refilled = false
+  if file.seen.mark.position == 0 { return }
+
+  @files[heir].go_on_from(file.seen.mark, end)
+  @files[heir].packed().stage = :placed
+  @files[heir].is_mid_line = file.is_mid_line
+  @files[original].begin_again(start)
+  news.new_bytes += end.position
+
+  // They only seemed late.
+  for edit between in @files[heir..original] { between.role = :generation }
+}
+
+fn LogFile.begin_again(edit self, start: Mark) {
+  @seen.mark = start
+  @stalled_at = 0
+  @is_mid_line = false
+  @spare = none
 }
 
 // Without a birth time, a file with the same inode shows nothing, since gzip frees that for reuse.

@@ -11,6 +11,10 @@ import ./witness { Line, Witness }
 with Folder = FakeFolder {}, Log = FakeLog.new()
 
 type Style = numbered | stamped | copied_to_number | copied_to_stamp
+
+// When an old file is gzipped: just after its rotation, after the next, or straight from the live
+// file in place of a rename or a copy.
+type Gzipping = at_once | delayed | directly
 type Kept = Int where 0 <= it <= 3
 type MaxHeld = Int where 0 <= it <= 6
 type Pace = Int where 1 <= it <= 9
@@ -31,6 +35,7 @@ data Scooter {
   label: Text,
   race: Race,
   kept: Size,
+  gzipping: Gzipping?,
   lines: Int = 0,
   rotated: Int = 0,
   is_file_new: Bool = true,
@@ -54,6 +59,7 @@ fn Scooter.write(edit self, edit rng: random.Rng) -> List<Step> {
   }
 
   if @is_file_new and @race.banner is :with_first_line { parts = [@banner() + parts.join("")] }
+  if @is_file_new and @gzipping is not none and @kept < rotations { parts = [parts.join("")] }
   @is_file_new = false
   @lines += 1
   parts.map(part => Step.append(@live_name(), part))
@@ -62,6 +68,7 @@ fn Scooter.write(edit self, edit rng: random.Rng) -> List<Step> {
 fn Scooter.rotate(edit self) -> List<Step> {
   @rotated += 1
   live = @live_name()
+  if @gzipping is some(gzipping) { return @rotate_and_gzip(gzipping) }
   match @race.style {
     :numbered => rotation(@label, @kept)
     :copied_to_stamp => {
@@ -84,6 +91,64 @@ fn Scooter.rotate(edit self) -> List<Step> {
       :create(live),
     ]
   }
+}
+
+// Returns the name of the file that's this many rotations old.
+fn Scooter.old_name(self, age: Int) -> Text {
+  if @race.style is :numbered | :copied_to_number {
+    "{@live_name()}.{age}"
+  } else {
+    "{@live_name()}-{@rotated + 1 - age}"
+  }
+}
+
+// Half of a small .gz is little more than its header. Without birth times, that's like a banner: if
+// it's deleted, the next file to get its inode passes for it, as NOTES.md says.
+fn Scooter.packing(self, from: Str, to: Str) -> List<Step> {
+  if not @race.has_birth_times and @kept < rotations { return [:create(to), :pack(from, to)] }
+  [:create(to), :pack_half(from, to), :pack(from, to)]
+}
+
+fn Scooter.gzip_steps(self, name: Str) -> List<Step> {
+  @packing(name, "{name}.gz") + [:remove(name)]
+}
+
+fn Scooter.rotate_and_gzip(self, gzipping: Gzipping) -> List<Step> {
+  live = @live_name()
+  newest = @old_name(1)
+  kept = max(@kept, if gzipping is :delayed { 2 } else { 1 })
+  var steps = List<Step>()
+  if @race.style is :numbered | :copied_to_number {
+    steps.push(:remove("{@old_name(kept)}.gz"))
+    for age in reverse 1..kept {
+      for end in [".gz", ""] {
+        steps.push(:rename("{@old_name(age)}{end}", "{@old_name(age + 1)}{end}"))
+      }
+    }
+  } else {
+    steps.push(:remove("{@old_name(kept + 1)}.gz"))
+  }
+
+  if gzipping is :directly {
+    ending: List<Step> = if @race.is_renamed() {
+      [:remove(live), :create(live)]
+    } else {
+      [:truncate(live)]
+    }
+
+    return steps + @packing(live, "{newest}.gz") + ending
+  }
+
+  steps.extend(
+    if @race.is_renamed() {
+      [Step.rename(live, newest), :create(live)][..]
+    } else {
+      [Step.create(newest), :copy_file(live, newest), :truncate(live)][..]
+    }
+  )
+
+  if gzipping is :at_once { return steps + @gzip_steps(newest) }
+  if @rotated > 1 { steps + @gzip_steps(@old_name(2)) } else { steps }
 }
 
 // Queues all that the scooters will do. Each ends with a line in its live file.
@@ -142,6 +207,9 @@ fn Race.can_be_followed(self) -> Bool {
 // skipped or moved, and the file after it may be found too late to be printed.
 fn Race.is_exact(self) -> Bool { @banner is not :alone or @is_renamed() }
 
+// A .gz is only known by its bytes, so it can pass for another file that had just the same banner.
+fn Race.has_lone_banner(self) -> Bool { @banner is :alone | :long }
+
 data Run { race: Race, follower: Follower, witnesses: List<Witness>, stream: List<u8> = [] }
 
 fn truth_of(follower: Follower, label: Str) -> Truth {
@@ -174,13 +242,18 @@ fn Run.catch_up(edit self) {
   @survey(is_calm: true)
   Folder.step_chance = 0.0
   loop {
+    steps = @follower.unpacking_steps
     lines = @follower.next_lines()
-    if lines.is_empty() { break }
+    if lines.is_empty() and @follower.unpacking_steps == steps { break }
     @stream.append(lines)
   }
 
   Folder.step_chance = @race.step_chance()
-  for edit witness in @witnesses { witness.note_caught_up(truth_of(@follower, witness.label)) }
+  for edit witness in @witnesses {
+    // A log waits for a .gz that's being written.
+    is_waiting = log_of(@follower, witness.label).trail.next_to_measure() is not none
+    if not is_waiting { witness.note_caught_up(truth_of(@follower, witness.label)) }
+  }
 }
 
 // A kill is taken to come just after a save. A later one only prints some lines again.
@@ -200,7 +273,10 @@ fn Run.follow(edit self, edit rng: random.Rng) {
     for _ in 0..rng.below(4 * @race.pace) { Folder.apply(Folder.pending.pop_front() else break) }
     is_calm = rng.below(4) < @race.calm
     if is_calm and rng.chance(0.2) { @catch_up() } else { @survey(is_calm) }
-    for _ in 0..rng.below(4) { @stream.append(@follower.next_lines()) }
+    for _ in 0..rng.below(if @follower.unpacking_steps > 0 { 12 } else { 4 }) {
+      @stream.append(@follower.next_lines())
+    }
+
     if @race.is_restarted and rng.chance(0.3) { @restart(is_killed: rng.chance(0.5)) }
   }
 
@@ -242,10 +318,11 @@ data Outcome {
   tally: Tally,
 }
 
-fn play(race: Race, kept: Size, check: fn(Scooter, Outcome)) {
+fn play(race: Race, kept: Size, gzipping: Gzipping?, check: fn(Scooter, Outcome)) {
   Folder.has_birth_times = race.has_birth_times
+  if gzipping is not none { Folder.step_time = 1s }
   var rng = random.new(race.seed)
-  var scooters = ["a", "b", "c"].map(label => Scooter { label, race, kept })
+  var scooters = ["a", "b", "c"].map(label => Scooter { label, race, kept, gzipping })
   for edit scooter in scooters {
     for step in scooter.begin_file() + scooter.write(edit rng) { Folder.apply(step) }
   }
@@ -256,7 +333,8 @@ fn play(race: Race, kept: Size, check: fn(Scooter, Outcome)) {
     witnesses: scooters.map(scooter => Witness {
       label: scooter.label,
       goes_by_bytes: race.goes_by_bytes(),
-      is_exact: race.is_exact(),
+      is_exact: race.is_exact() and (gzipping is none or not race.has_lone_banner()),
+      has_estimates: gzipping is not none,
     }),
   }
 
@@ -264,6 +342,7 @@ fn play(race: Race, kept: Size, check: fn(Scooter, Outcome)) {
   plan(edit scooters, edit rng)
   Folder.rng = random.stream(race.seed, 1)
   run.follow(edit rng)
+  if gzipping is not none { run.survey(is_calm: true) }  // This adds up what the last turns found.
   stream = run.stream.utf8_lossy()
   for index, scooter in scooters {
     truth = truth_of(run.follower, scooter.label)
@@ -281,7 +360,7 @@ fn play(race: Race, kept: Size, check: fn(Scooter, Outcome)) {
 }
 
 test "if no file is deleted, every line comes out once and in order" (race: FairRace) {
-  play(race, kept: rotations, (scooter, outcome) => {
+  play(race, kept: rotations, gzipping: none, (scooter, outcome) => {
     Outcome { numbers, is_all_printed, tally, .. } = outcome
     if race.is_exact() or outcome.late_bytes == 0 {
       expect numbers == List.filled_by(scooter.lines, i => i)
@@ -298,7 +377,7 @@ test "if files are deleted, the lines stay in order and no loss is silent" (
   race: FairRace,
   kept: Kept,
 ) {
-  play(race, kept, (scooter, outcome) => {
+  play(race, kept, gzipping: none, (scooter, outcome) => {
     Outcome { numbers, is_all_printed, tally, .. } = outcome
     expect numbers == Set.of(numbers).keys().sorted()
     expect numbers.last() == scooter.lines - 1
@@ -310,5 +389,42 @@ test "if files are deleted, the lines stay in order and no loss is silent" (
 
     // A long line that has lost only its newline looks whole.
     if is_all_printed { expect tally.lost_bytes <= outcome.maybe_cut }
+  })
+}
+
+test "if files are gzipped at any moment, every line comes out once and in order" (
+  race: FairRace,
+  gzipping: Gzipping,
+) {
+  play(race, kept: rotations, gzipping, (scooter, outcome) => {
+    Outcome { numbers, is_all_printed, tally, .. } = outcome
+    if race.is_exact() or outcome.late_bytes == 0 {
+      expect numbers == List.filled_by(scooter.lines, i => i)
+    }
+
+    if not race.has_lone_banner() {
+      expect is_all_printed and tally.lost_bytes == 0 and outcome.late_bytes == 0
+    }
+
+    expect not Log.lines.any(line => line.contains("damaged"))
+  })
+}
+
+// A file whose own .gz has been deleted is taken for any that has its checked bytes, as README.md
+// says. So here each file begins with a whole line of its own, in one write.
+type DistinctRace = Race where it.can_be_followed() and not it.has_lone_banner()
+
+test "if gzipped files are deleted, the lines stay in order and no loss is silent" (
+  race: DistinctRace,
+  kept: Kept,
+  gzipping: Gzipping,
+) {
+  play(race, kept, gzipping, (scooter, outcome) => {
+    Outcome { numbers, tally, .. } = outcome
+    expect numbers == Set.of(numbers).keys().sorted()
+    expect numbers.last() == scooter.lines - 1
+    if race.has_birth_times {
+      expect numbers.size == scooter.lines or tally.lost_bytes > 0 or tally.gaps > 0
+    }
   })
 }

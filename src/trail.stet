@@ -109,12 +109,16 @@ pub fn LogFile.recognizes(self, excerpt: Excerpt, rank: Rank) -> Bool {
   }
 
   // With a birth time or a handle, that's all that it takes. Without, it's enough if the file has
-  // stayed live, or has some bytes and isn't live.
+  // stayed live, or has some bytes and isn't live, and hasn't been written to if it's gzipped.
   claim if @seen.mark_on_disk().recognizes(excerpt)
       and excerpt.status.size >= @seen.size_on_disk() {
     if @seen.mark.born is not none or @handle is not none { result }
       and if rank is :live and @seen.rank is :live and @misses == 0 { result }
-      and if rank is not :live and @seen.size_on_disk() > 0 { result }
+      and if rank is not :live
+          and @seen.size_on_disk() > 0
+          and (@seen.packed is none or excerpt.status.modified == @seen.status.modified) {
+            result
+          }
   }
 
   if @may_be_mistaken() and not @could_have_become(excerpt.status, rank) { return false }
@@ -125,6 +129,12 @@ pub fn LogFile.recognizes(self, excerpt: Excerpt, rank: Rank) -> Bool {
 // has left the live name never comes back, and an empty one elsewhere has nothing to be known by.
 fn LogFile.could_have_become(self, status: Status, rank: Rank) -> Bool {
   if rank is :live { return @seen.rank is :live and @misses == 0 }
+
+  // Gzipped files with the same lines, or with none, are alike in all but their times.
+  if @seen.packed is not none and status.size == @seen.size_on_disk() {
+    return status.modified == @seen.status.modified
+  }
+
   @seen.size_on_disk() > 0 or status == @seen.status_on_disk()
 }
 
@@ -179,7 +189,10 @@ fn LogFile.rotation(self) -> Rotation {
 }
 
 fn LogFile.count_listing(edit self) {
-  if not @is_missing() and @seen.status.size > 0 and not @is_settled() { @listings += 1 }
+  // It takes a held file's .gz to show which of the newcomers are older.
+  if @awaited is not none and not @is_pending() { return }
+  has_something = @seen.status.size > 0 or @needs_measuring()
+  if not @is_missing() and has_something and not @is_settled() { @listings += 1 }
 }
 
 // Where bytes may have come and gone without being seen.
@@ -464,7 +477,7 @@ fn Trail.note_complete_files(edit self, edit news: News) {
     file => file.role is :generation and file.is_settled() and not file.is_unplaced()
   ) else return
   for edit file in @files[..newest] {
-    if file.is_missing() or file.is_complete { continue }
+    if file.is_missing() or file.is_complete or file.is_only_begun() { continue }
     file.is_complete = true
     if file.role is :generation and not file.is_unplaced() { news.rotations.push(file.rotation()) }
   }

@@ -185,7 +185,7 @@ test "a file that's finished in time isn't damaged, however it arrives" {
   Folder.write_bytes("a.log.1.gz", packed[..cut])
   Folder.write("a.log", "100\n")
   var follower = new_follower()
-  expect follower.catch_up() == "" and follower.logs[0].trail.unread(:generation) > 4
+  expect follower.catch_up() == "" and follower.logs[0].trail.unread(:generation) == cut + 4
 
   _ = tasks.sleep(4s)
   Folder.write_bytes("a.log.1.gz", packed[cut..])
@@ -576,4 +576,57 @@ test "a .gz that no earlier release can have printed is read after an upgrade" {
   write_packed("a.log.1.gz", "two\n")
   follower.upgrade()
   expect follower.catch_up() == "two"
+}
+
+test "without birth times, a .gz that was first seen empty isn't a loss when it's filled" {
+  Folder.has_birth_times = false
+  Folder.write("a.log.1.gz", "")
+  var follower = new_follower()
+  follower.survey()
+  write_packed("a.log.1.gz", "one\n")
+  expect follower.catch_up() == "one" and follower.tally().lost_bytes == 0
+}
+
+test "without birth times, an empty file's .gz isn't taken for a later one with its inode" {
+  Folder.has_birth_times = false
+  write_packed("a.log-1.gz", "")
+  Folder.write("a.log-2", "one\n")
+  var follower = new_follower()
+  expect follower.catch_up() == "one"
+
+  Folder.now += 1s
+  Folder.apply(:remove("a.log-1.gz"))
+  write_packed("a.log-4.gz", "")
+  write_packed("a.log-3.gz", "two\n")
+  expect Folder.inodes["a.log-4.gz"] == 1 and follower.catch_up() == "two"
+}
+
+test "a held file isn't passed by a later .gz that begins like it, or like one that was deleted" {
+  write_packed("a.log-1.gz", "boot\n")
+  var follower = new_follower(max_held: 2)
+  expect follower.catch_up() == "boot"
+  Folder.write("a.log", "boot\n{numbers(0, 100)}")
+  follower.survey()
+
+  for name in ["a.log-1.gz", "a.log"] { Folder.apply(:remove(name)) }
+  Folder.now += 1s
+  write_packed("a.log-3.gz", "boot\n100\n")
+  write_packed("a.log-4.gz", "boot\n")
+  Folder.write("a.log", "boot\n")
+  expect follower.catch_up() == spaced("boot\n{numbers(0, 100)}boot\n100\nboot\nboot")
+}
+
+test "a held file's .gz is found though two listings miss it, and its last name doesn't lead to it" {
+  Folder.write("a.log", "one\n")
+  var log = FollowedLog { label: "a" }
+  for _ in 0..2 { log.survey(["a.log"]) }
+  log.hold(0)
+
+  // A rotation has just moved it on from 2.
+  Folder.write("a.log.1", "two\n")
+  Folder.apply(:pack("a.log", "a.log.3.gz"))
+  Folder.apply(:remove("a.log"))
+  for _ in 0..2 { log.survey([]) }
+  expect log.trail.files.any(file => file.seen.name == "a.log.3.gz")
+    and log.trail.files[0].awaited is not none
 }

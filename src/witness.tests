@@ -15,7 +15,8 @@ pub data Witness {
   // that was last seen anonymous looks just like the next, so no follower could account for it
   // exactly.
   goes_by_bytes: Bool,
-  is_exact: Bool,  // if not, only the order of the numbered lines is checked
+  is_exact: Bool,       // if not, only the order of the numbered lines is checked
+  has_estimates: Bool,  // as it may with gzipped files, and then only the lines are checked
   mistakable: Set<Origin> = Set(),
   surely_seen: Map<Origin, Int> = Map(),  // each file's size at its last calm survey
   maybe_seen: Map<Origin, Int> = Map(),  // its size after the last survey that it lived to see
@@ -33,6 +34,7 @@ pub fn Witness.check_survey(edit self, before: Truth, after: Truth, log: Followe
   if not @is_exact { return }
   @note_files(before, after)
   @pinned.add_all(before.held.difference(before.named))
+  if @has_estimates { return }
 
   // Each byte that was seen is counted once. If all the surveys are calm, the two bounds are equal.
   accounted = log.tally.read_bytes + log.tally.lost_bytes + log.trail.unread(:generation)
