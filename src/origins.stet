@@ -136,10 +136,14 @@ fn find_refilled(label: Str, files: [LogFile], index: Size, contents: Contents) 
   :refilled(next, Mark.new(ours))
 }
 
-// A file that was just as long counts as checked to its end.
+// A .gz that's only the start of a held file says no more than an opening does.
 fn bytes_checked(file: LogFile, contents: Contents) -> Size {
-  is_partly_checked = file.is_missing() and file.seen.status.size != contents.size()
-  if is_partly_checked { file.seen.mark.checked_size() } else { contents.size() }
+  if file.is_missing() { return file.seen.mark.checked_size() }
+  if contents.size() < file.seen.status.size {
+    contents.start().opening.size
+  } else {
+    contents.size()
+  }
 }
 
 // A file has one spare, which only a longer one replaces.

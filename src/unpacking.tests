@@ -630,3 +630,18 @@ test "a held file's .gz is found though two listings miss it, and its last name 
   expect log.trail.files.any(file => file.seen.name == "a.log.3.gz")
     and log.trail.files[0].awaited is not none
 }
+
+test "files with a long banner are told apart by what was read, and not by their sizes" {
+  banner = numbers(0, 300)
+  Folder.write("a.log", "{banner}one\n")
+  var follower = new_follower(max_held: each(0, 4))
+  expect follower.catch_up() == spaced("{banner}one")
+
+  Folder.write("a.log", "two\n")
+  Folder.apply(:rename("a.log", "a.log.1"))
+  Folder.write("a.log", "{banner}uno\ndos\n")
+  follower.survey()
+  gzip_file("a.log.1")
+  rotate_and_gzip()
+  expect follower.catch_up() == spaced("two\n{banner}uno\ndos")
+}
