@@ -216,6 +216,8 @@ pub fn is_found_at(file: LogFile, name: Str, status: Status) -> Bool {
 
 // Returns none if the entry only has the file's identity, and is another file.
 fn recognize(file: LogFile, entry: Entry) -> Sighting? {
+  claim if succeeds and result is some(seen) { Finding.listed(seen).follows_on_from(file) }
+
   is_untouched = entry.name == file.seen.name
     and entry.rank == file.seen.rank
     and entry.status == file.seen.status_on_disk()
@@ -226,6 +228,8 @@ fn recognize(file: LogFile, entry: Entry) -> Sighting? {
 }
 
 fn look_through_handle(file: LogFile) -> Sighting? {
+  claim if succeeds and result is some(seen) { Finding.listed(seen).follows_on_from(file) }
+
   handle = try file.handle
   mark = file.seen.mark_on_disk()
   excerpt = try Folder.held_excerpt(handle, mark.excerpt_start(), mark.position)
@@ -233,6 +237,8 @@ fn look_through_handle(file: LogFile) -> Sighting? {
 }
 
 fn sighting_of(file: LogFile, excerpt: Excerpt, name: Str, rank: Rank) -> Sighting? {
+  claim if result is some(seen) { Finding.listed(seen).follows_on_from(file) }
+
   if not file.recognizes(excerpt, rank) { return none }
   if file.seen.packed is some(packed) {
     return packed_sighting(file.seen, packed.value, excerpt, name, rank)
@@ -256,7 +262,7 @@ fn packed_sighting(
     packed.note_change(excerpt, Clock.now())
   }
 
-  size = if packed.stage is :spare(_) { 0 } else { before.status.size + growth }
+  size = before.status.size + if packed.stage is :spare(_) { 0 } else { growth }
   status = Status { ..excerpt.status, size }
   Sighting { name, rank, status, mark: before.mark, packed: Box.of(packed) }
 }
@@ -276,6 +282,8 @@ fn meet_packed(entry: Entry) -> Sighting {
 }
 
 fn meet(entry: Entry) -> Sighting {
+  claim if succeeds { result.mark.position == 0 }
+
   if names.is_gzipped(entry.name) { return meet_packed(entry) }
   excerpt = look_inside(entry, 0, 0)
   Sighting { name: entry.name, rank: entry.rank, status: excerpt.status, mark: Mark.new(excerpt) }

@@ -201,6 +201,12 @@ pub fn FollowedLog.note_forgotten_files(edit self) {
 
 // Takes in what a gzipped file has been found to hold.
 pub fn FollowedLog.take_measure(edit self, index: Size, contents: Contents) {
+  // A file makes one gap when it's first found to be damaged, and no more after that.
+  claim if succeeds {
+    is_news = contents.is_damaged and (old @trail.files)[index].seen.packed?.is_damaged != true
+    @tally == Tally { ..old @tally, gaps: old @tally.gaps + if is_news { 1 } else { 0 } }
+  }
+
   origin = origins.find(@label, @trail, index, contents)
   seen = @trail.files[index].seen
   if contents.is_damaged and seen.packed?.is_damaged != true {

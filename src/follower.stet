@@ -215,6 +215,15 @@ pub fn Follower.next_lines(edit self) -> List<u8> {
 
   var stream = List<u8>()
   while stream.size < @settings.turn_size and @rota.next() is some(index) {
+    invariant @logs.size == old @logs.size and @rota.is_waiting.size == old @rota.is_waiting.size
+    invariant if followed.read_on never failed and not followed.read_on returned none {
+      every at, each in @logs {
+        if (old @rota.is_waiting).get(at) == true and each.trail.next_to_read() is not none {
+          @rota.is_waiting[at]
+        }
+      }
+    }
+
     edit log = @logs[index]
     edit unpacking = @unpackings.get(index) else {
       if log.take_turn(edit stream, @settings.turn_size) { @rota.ask_again(index) }

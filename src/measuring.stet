@@ -29,8 +29,16 @@ pub fn Contents.end_mark(self) -> Mark {
   Mark.after(@before(@size()) else panic("the end is always noted"), @size())
 }
 
+pub spec fn Contents.has_checked_bytes(self, mark: Mark) -> Bool {
+  mark.position <= @first.status.size
+    and @before(mark.position) is some(excerpt)
+    and mark.has_same_bytes(excerpt)
+}
+
 // Returns whether it has all the bytes that this mark checks.
 pub fn Contents.fits(self, mark: Mark) -> Bool {
+  claim if succeeds { result == @has_checked_bytes(mark) }
+
   mark.position <= @size()
     and mark.has_same_opening(@first)
     and mark.has_same_bytes(@before(mark.position) else fail Unnoted {})

@@ -26,11 +26,13 @@ pub fn positions_to_check(files: [LogFile]) -> List<Size> {
 }
 
 pub fn find(label: Str, trail: Trail, index: Size, contents: Contents) -> Origin {
-  // A .gz only gets a file's position at once if that file has gone, and it has its checked bytes.
+  // A .gz only gets a file's position at once if that file has gone, and was empty or it has its
+  // checked bytes.
   claim if succeeds and result is :vanished(original) {
     original < trail.files.size
       and trail.files[original].is_missing()
-      and contents.fits(trail.files[original].seen.mark)
+      and (trail.files[original].seen.status.size == 0
+        or contents.has_checked_bytes(trail.files[original].seen.mark))
   }
 
   if not trail.files[index].is_unplaced() { return :new }
@@ -72,6 +74,12 @@ pub fn is_history(trail: Trail, index: Size, start: Excerpt) -> Bool {
 
 // Of those that fit, it's the one with the most checked bytes, and then the oldest.
 fn find_best_fit(label: Str, trail: Trail, nameless: [Size], contents: Contents) -> Origin? {
+  claim if succeeds and result is some(:vanished(original)) {
+    original < trail.files.size
+      and trail.files[original].is_missing()
+      and contents.has_checked_bytes(trail.files[original].seen.mark)
+  }
+
   files = trail.files
   best = try nameless
     .filter(at => if files[at].is_missing() {

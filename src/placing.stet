@@ -5,6 +5,27 @@
 // its log as unplaced, and what has gone meanwhile awaits it before being written off.
 part of trail
 
+// Whether each byte that was waiting in the `files` still is in `later`, or is among those `lost`.
+pub spec fn are_accounted_for(files: [LogFile], later: [LogFile], lost: Int) -> Bool {
+  if are_read_within_sizes(files) {
+    are_read_within_sizes(later) and lost >= 0 and unread_in(later) + lost >= unread_in(files)
+  }
+}
+
+pub spec fn has_unread_bytes_in(files: [LogFile], handle: Handle) -> Bool {
+  any file in files {
+    file.handle == handle and file.seen.mark.position < file.seen.status.size
+  }
+}
+
+spec fn are_read_alike(files: [LogFile], later: [LogFile]) -> Bool {
+  later.size == files.size and every index, file in files {
+    later[index].handle == file.handle
+      and later[index].seen.mark.position == file.seen.mark.position
+      and later[index].seen.status.size == file.seen.status.size
+  }
+}
+
 pub fn LogFile.is_unplaced(self) -> Bool { @seen.packed?.stage is some(:unplaced) }
 
 // Returns whether it's gzipped, and can't be read until more is known about it.
@@ -41,6 +62,9 @@ pub fn Trail.has_just_missed(self) -> Bool { @files.any(file => file.misses == 1
 
 // A listing whose newcomers are left for the next can't be the one to show that a file has gone.
 fn Trail.discount_listing(edit self) {
+  claim @files.size == old @files.size
+    and every index, file in @files { file == LogFile { ..old @files[index], misses: file.misses } }
+
   for edit file in @files {
     if file.misses == listings_to_be_sure { file.misses -= 1 }
   }
@@ -49,6 +73,10 @@ fn Trail.discount_listing(edit self) {
 // A file's .gz is made before the file is deleted, so it has been met by the time that the file is
 // sure to have gone. Not waiting for later ones keeps a busy log from waiting for good.
 fn Trail.note_awaited(edit self, newcomers: [Sighting]) {
+  claim @files.size == old @files.size and every index, file in @files {
+    file == LogFile { ..old @files[index], awaited: file.awaited }
+  }
+
   if not @files.any(file => file.misses == listings_to_be_sure) { return }
   latest = (
     @files.filter_map(file => file.unknown_since())
@@ -77,24 +105,33 @@ pub fn LogFile.may_be_in(self, other: LogFile) -> Bool {
 
 // Does what was waiting for gzipped files that have since been measured, or have gone.
 pub fn Trail.stop_awaiting(edit self, edit news: News) {
-  if not @has_just_missed() {
-    earliest = @files.filter_map(file => file.unknown_since()).min()
-    for edit file in @files {
-      if earliest is none { file.may_be_refilled = false }
-      latest = file.awaited else continue
-      if earliest is some(met) and met <= latest { continue }
-      file.awaited = none
-
-      // The listings that settled those files have looked for older ones than this too.
-      if file.seen.status.size > 0 { file.listings = listings_to_be_sure }
-    }
+  claim are_accounted_for(old @files, @files, news.lost_bytes - old news.lost_bytes)
+  claim every handle: Handle {
+    if has_unread_bytes_in(old @files, handle) { has_unread_bytes_in(@files, handle) }
   }
 
+  @end_waits()
   @place_new_files(edit news)
   @move_to_spares(edit news)
   @note_broken_trails(edit news)
   @write_off_gone_files(edit news)
   @note_complete_files(edit news)
+}
+
+fn Trail.end_waits(edit self) {
+  claim are_read_alike(old @files, @files)
+
+  if @has_just_missed() { return }
+  earliest = @files.filter_map(file => file.unknown_since()).min()
+  for edit file in @files {
+    if earliest is none { file.may_be_refilled = false }
+    latest = file.awaited else continue
+    if earliest is some(met) and met <= latest { continue }
+    file.awaited = none
+
+    // The listings that settled those files have looked for older ones than this too.
+    if file.seen.status.size > 0 { file.listings = listings_to_be_sure }
+  }
 }
 
 pub fn Trail.is_awaiting(self) -> Bool {
@@ -104,6 +141,8 @@ pub fn Trail.is_awaiting(self) -> Bool {
 // A .gz that has no known file's lines is a new file. But it may yet prove older than one that has
 // gone, if that turns up in a newer .gz.
 fn Trail.place_new_files(edit self, edit news: News) {
+  claim are_read_alike(old @files, @files) and news.lost_bytes == old news.lost_bytes
+
   end = @files.find_where(file => file.awaited is not none) else @files.size
   last_begun = @files.find_last_where(file => file.seen.mark.position > 0) else 0
   for index in 0..end {
@@ -206,11 +245,13 @@ pub fn Trail.has_spares(self) -> Bool { @files.any(file => file.spare is not non
 
 // Returns the index of a file's spare copy, and a mark at its end.
 pub fn Trail.find_spare(self, file: LogFile) -> (Size, Mark)? {
+  claim if result is some((index, _)) { index < @files.size and @files[index].unread() == 0 }
+
   key = try file.spare
   index =
     try @files.find_where(other => other.seen.packed?.key == key and not other.is_out_of_reach())
   some(:spare(end)) = @files[index].seen.packed?.stage else return none
-  (index, end)
+  if @files[index].unread() == 0 { (index, end) } else { none }
 }
 
 fn Trail.has_listed_spare(self, file: LogFile) -> Bool {
@@ -218,7 +259,31 @@ fn Trail.has_listed_spare(self, file: LogFile) -> Bool {
 }
 
 fn Trail.move_to_spares(edit self, edit news: News) {
+  claim are_accounted_for(old @files, @files, news.lost_bytes - old news.lost_bytes)
+  claim every handle: Handle {
+    if has_unread_bytes_in(old @files, handle) { has_unread_bytes_in(@files, handle) }
+  }
+
+  claim if not (old self).has_spares() { @files == old @files and news == old news }
+  claim if every file in old @files { file.handle is none } {
+    every file in @files {
+      file.handle is none and (file.spare is none or not file.has_left_folder())
+    }
+  }
+
   for index in reverse 0..@files.size {
+    invariant if not (old self).has_spares() { @files == old @files and news == old news }
+    invariant if every file in old @files { file.handle is none } {
+      (every file in @files { file.handle is none })
+        and every file in @files[index..] { file.spare is none or not file.has_left_folder() }
+    }
+
+    invariant index <= @files.size
+    invariant are_accounted_for(old @files, @files, news.lost_bytes - old news.lost_bytes)
+    invariant every handle: Handle {
+      if has_unread_bytes_in(old @files, handle) { has_unread_bytes_in(@files, handle) }
+    }
+
     (spare, end) = @find_spare(@files[index]) else {
       @files[index].spare = none
       continue
@@ -282,18 +347,37 @@ fn Trail.was_truncated(self, file: LogFile) -> Bool {
 
 // `end` is a mark at the end of this file.
 fn LogFile.take_over(edit self, original: LogFile, end: Mark, edit news: News) {
+  // Nothing that was read comes again, and nothing that wasn't is skipped.
+  claim @seen.status.size == end.position and @handle == old @handle
+  claim if original.seen.packed is none or original.unread() != 0 {
+    @seen.mark.position == min(original.seen.mark.position, end.position)
+  }
+
+  claim min(original.seen.mark.position, end.position) <= @seen.mark.position <= end.position
+
+  // The bytes that were seen and not read are either in this file or lost.
+  claim if original.unread() >= 0 {
+    news.lost_bytes - old news.lost_bytes == max(original.unread() - @unread(), 0)
+  }
+
   size = end.position
   seen = original.seen
   news.lost_bytes += max(seen.status.size - max(size, seen.mark.position), 0)
   if original.role is :generation { news.new_bytes += max(size - seen.status.size, 0) }
   @seen.status.size = size
-  @go_on_from(seen.packed?.read_to else seen.mark, end)
+  @go_on_from(original.furthest_mark(), end)
   @listings = if size > 0 { listings_to_be_sure } else { 0 }
   @packed().stage = :placed
   @role = original.role
   @is_complete = original.is_complete
   @is_linked = original.is_linked
   @is_mid_line = original.is_mid_line
+}
+
+// A .gz that was too short passes on where its own original had been read to.
+fn LogFile.furthest_mark(self) -> Mark {
+  read_to = @seen.packed?.read_to else return @seen.mark
+  if @unread() == 0 and read_to.position > @seen.mark.position { read_to } else { @seen.mark }
 }
 
 fn LogFile.go_on_from(edit self, read_to: Mark, end: Mark) {

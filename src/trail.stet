@@ -320,25 +320,44 @@ pub fn Trail.update(
       }
   }
 
+  prove every index, file in old @files {
+    if (old findings)[index] is :listed(_) | :only_held(_) { found[index].handle == file.handle }
+  }
+
   // Where a gzipped file belongs depends on which files have gone, so it waits until that's sure.
-  if has_packed and @has_just_missed() { return @discount_listing() }
+  if has_packed and @has_just_missed() {
+    @discount_listing()
+    prove are_kept(found, @files)
+    return
+  }
 
   @note_awaited(newcomers)
   @note_broken_trails(edit news)
+  prove unread_in(@files) == unread_in(found)
+  prove every file in @files {
+    any earlier in found { earlier.seen == file.seen }
+  }
+
+  prove are_kept(found, @files)
   @write_off_gone_files(edit news)
 
   // A newcomer goes after the missing files. But one of those that wasn't settled may be the newer
   // of the two, so then the newcomers wait for the next listing, and this one doesn't count.
   if @files.any(file => file.misses == 1 and not file.is_settled()) { return }
 
+  prove are_kept(found, @files)
   @note_links()
   for newcomer in take newcomers {
     invariant are_kept(found, @files)
+    invariant every file in @files {
+      (old newcomers).has(file.seen) or any earlier in found { earlier.seen == file.seen }
+    }
 
     @admit(newcomer, edit news)
   }
 
   for edit file in @files { file.count_listing() }
+  prove are_kept(found, @files)
   @note_complete_files(edit news)
 }
 
@@ -369,6 +388,10 @@ fn Trail.admit(edit self, take sighting: Sighting, edit news: News) {
 // Files are deleted from the oldest. So if one is still there in a listing that began after a newer
 // one was known, that listing has all the files between them.
 fn Trail.note_links(edit self) {
+  claim @files.size == old @files.size and every index, file in @files {
+    file == LogFile { ..old @files[index], is_linked: file.is_linked }
+  }
+
   for index in 0..@files.size - 1 {
     if @files[index].misses == 0 or @has_listed_spare(@files[index]) {
       @files[index].is_linked = true
@@ -378,6 +401,12 @@ fn Trail.note_links(edit self) {
 
 // A file that has gone before the next was known makes a gap, once.
 fn Trail.note_broken_trails(edit self, edit news: News) {
+  claim news == News { ..old news, gap: news.gap }
+    and (news.gap is not none or old news.gap is none)
+  claim @files.size == old @files.size and every index, file in @files {
+    file == LogFile { ..old @files[index], is_linked: file.is_linked }
+  }
+
   for edit file in @files {
     if file.has_left_folder()
         and file.spare is none
@@ -459,7 +488,11 @@ pub fn Trail.let_go(edit self, edit news: News) {
     file.handle is none and (file.misses < 2 or file.awaited is not none)
   }
 
-  claim unread_in(@files) + news.lost_bytes == unread_in(old @files) + old news.lost_bytes
+  // A spare copy may have more than was seen of its original.
+  claim are_accounted_for(old @files, @files, news.lost_bytes - old news.lost_bytes)
+  claim if not (old self).has_spares() {
+    unread_in(@files) + news.lost_bytes == unread_in(old @files) + old news.lost_bytes
+  }
 
   for edit file in @files { file.handle = none }
   @move_to_spares(edit news)

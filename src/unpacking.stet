@@ -15,6 +15,8 @@ pub fn Unpacking.new() -> Unpacking { Unpacking {} }
 // Takes a step in measuring one file, and one toward the bytes that the log's turn will read.
 // Returns whether either got anywhere.
 pub fn Unpacking.step(edit self, edit log: FollowedLog, turn_size: Size) -> Bool {
+  claim log.label == old log.label
+
   {
     // A file that has moved or changed waits for the next survey.
     has_measured = @measure(edit log, turn_size) catch Disturbed(_) { false }
