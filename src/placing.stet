@@ -272,16 +272,9 @@ fn Trail.move_to_spares(edit self, edit news: News) {
   }
 
   for index in reverse 0..@files.size {
-    invariant if not (old self).has_spares() { @files == old @files and news == old news }
     invariant if every file in old @files { file.handle is none } {
       (every file in @files { file.handle is none })
         and every file in @files[index..] { file.spare is none or not file.has_left_folder() }
-    }
-
-    invariant index <= @files.size
-    invariant are_accounted_for(old @files, @files, news.lost_bytes - old news.lost_bytes)
-    invariant every handle: Handle {
-      if has_unread_bytes_in(old @files, handle) { has_unread_bytes_in(@files, handle) }
     }
 
     (spare, end) = @find_spare(@files[index]) else {

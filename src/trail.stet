@@ -338,7 +338,6 @@ pub fn Trail.update(
     any earlier in found { earlier.seen == file.seen }
   }
 
-  prove are_kept(found, @files)
   @write_off_gone_files(edit news)
 
   // A newcomer goes after the missing files. But one of those that wasn't settled may be the newer
@@ -347,17 +346,9 @@ pub fn Trail.update(
 
   prove are_kept(found, @files)
   @note_links()
-  for newcomer in take newcomers {
-    invariant are_kept(found, @files)
-    invariant every file in @files {
-      (old newcomers).has(file.seen) or any earlier in found { earlier.seen == file.seen }
-    }
-
-    @admit(newcomer, edit news)
-  }
+  for newcomer in take newcomers { @admit(newcomer, edit news) }
 
   for edit file in @files { file.count_listing() }
-  prove are_kept(found, @files)
   @note_complete_files(edit news)
 }
 
