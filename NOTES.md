@@ -93,3 +93,19 @@ None.
 - Until a file has been unpacked, the account has an estimate for it, which is never 0.
 - A finished file isn't unpacked again.
 - Lines that were printed under a state from before gzip was read don't come again from a `.gz`.
+- A log waits while one of its `.gz` files is measured, even a late one.
+- Bytes after a `.gz`'s last member are damage, unless they're all zeros.
+- A `.gz` that changes is measured again, and any lines that it has gained are printed.
+- A `.gz` has to have its name by the time that the plain file goes, unless that's held. One that
+  gets it later, or an old file that's unpacked again, is a new file, and is late or printed twice.
+- The newest `.gz` is a copy if the live file begins with all of it, unless it was born or last
+  written before the live file was born. It's then only read if the live file vanishes.
+- A `.gz` that's shorter than what was read, and begins like another of the log's files too, has to
+  be damaged or have been made before the vanished file's last change. If not, it's another file.
+- A `.gz` that's deleted before it's measured counts as lost by its size on disk, even if its lines
+  had been printed from the plain file.
+- At a stop, a vanished file that may be in an unmeasured `.gz` counts as waiting, and not as lost.
+- Without birth times, truncating a file that's then gzipped only makes a gap if the file was held
+  or the log had been seen to be truncated before.
+- With an old state that had forgotten any file that it had read, the `.gz` files from before its
+  last survey are late. As with any late file, they count as lost when they're deleted.

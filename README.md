@@ -34,14 +34,35 @@ before the program starts. Use `--max-open 32` instead, or a hard limit.
 
 A log is `NAME.log`, and its older files are `NAME.log.1`, `NAME.log.2` and so on, or have a stamp,
 as in `NAME.log-20270109`. It may be rotated by renaming, by deleting, or by copying and truncating.
-Compressed files aren't read. NOTES.md has the finer rules.
+An old file may be gzipped, as in `NAME.log.2.gz`. Other compressions aren't read. NOTES.md has the
+finer rules.
 
 The exit code is 1 for a failure, and 2 for a wrong option. Losses don't change it.
+
+## Gzipped files
+
+When a file is gzipped, reading goes on from the same place. A `.gz` that ends early holds up its
+log until it has gone 5 s unchanged. If it's damaged, its whole lines are printed, it's named on
+standard error, and it counts as one gap.
+
+A `.gz` is only known by its bytes. It's taken for a file that has just vanished if it has that
+file's first 1,024 bytes, and the 256 before the place that it was read to. If several files fit,
+it's the one with the most checked bytes, and then the oldest. A `.gz` that's too short for those
+checks is judged by its first 1,024 bytes, or if it has fewer, by its first 16 lines.
+
+**The limit** is files that repeat all of the checked bytes, such as one that was last seen with
+only a banner. If such a file's own `.gz` is deleted too, a later one is taken for it. Then its
+first lines may be skipped, lines may be repeated or out of order, and a loss may go uncounted. With
+a banner of over 1,024 bytes, `lost_bytes` may be too high even if nothing is deleted.
+
+Each `.gz` is unpacked twice, once to measure it and once to print it, and its own log waits for the
+first pass. After a restart, one that was partly read is unpacked again as far as its place.
 
 ## The account
 
 It has a row for each log, with tabs between the fields. Losses also go to standard error as they're
-found.
+found. A gzipped file counts in unpacked bytes, but until it has been measured, its size on disk
+stands in for those.
 
 | Column | Meaning |
 |-|-|
@@ -58,45 +79,56 @@ found.
 ## What's proved
 
 The proofs take the system's answers about a file's identity, size and bytes as true. That
-src/disk.stet passes them on rightly is only tested, apart from how many bytes it reads.
+src/disk.stet passes them on rightly is only tested, apart from how many bytes it reads. That a
+gzipped file's size and bytes are those that it unpacks to is only tested too.
 
 - **The limit.** No more logs are held open than the number of spare handles. The ceiling, plus the
   descriptors already above it, is within the limit, and the folder isn't opened until the kernel
   has accepted that ceiling. The kernel enforces it at run time. Counting the descriptors, and so
   how many handles are spare, is only tested.
-- **Turns.** A log's next file is picked once two listings have shown it, if it can be found, and is
-  complete or has grown since it was left with half a line. After a survey, each such log is
-  waiting. It goes on waiting until it has nothing to read, or a file can't be found or read.
-  Each turn brings every other waiting log nearer to its own, and puts the log that had it behind
-  them all. A turn reads no more than the turn size, and if it finds its file, it moves on unless
-  only half a line is left. That new files do get listed, that the main loop keeps giving turns, and
-  that the turn size is 64 KiB, are only tested.
+- **Turns.** A log's next file is picked once two listings have shown it, if it can be found, has
+  been measured and placed if it's gzipped, and is complete or has grown since it was left with half
+  a line. After a survey, each such log is waiting, as is each with a file to measure. It goes on
+  waiting until it has nothing to read, or a file can't be found or read, or is still to be
+  unpacked. Each turn brings every other waiting log nearer to its own, and puts the log that had it
+  behind them all. A turn reads no more than the turn size, and if it finds its file, it moves on
+  unless only half a line is left. That new files do get listed, that the main loop keeps giving
+  turns, and that the turn size is 64 KiB, are only tested.
 - **Each once.** A turn prints exactly the bytes that its file's position moves past, with the log's
   label, and moves no other position. It only ends within a line at the end of a complete file, or
   if that line fills the turn. A listing leaves each position where it was, or at the end of a copy
   that's shorter. Telling which file is a copy, never meeting a known file as a new one, escaping
   the label, and writing the stream and the state, are only tested.
 - **Order.** A file with a long line to finish is read first. Otherwise a file isn't picked while
-  one before it in its log has unread bytes, apart from late ones. A new file goes just before the
-  first listed one that's newer, and is late if, and only if, a file after it has been begun. Which
-  files are newer, and that a listing keeps the known ones in their order, are only tested.
-- **Reused inodes.** A turn only reads on from a position if the file has the same identity and
+  one before it in its log has unread bytes, apart from late ones, or is an unplaced `.gz`. A new
+  file goes just before the first listed one that's newer, and is late if, and only if, a file after
+  it has been begun. Which files are newer, that a listing keeps the known ones in their order, and
+  where a `.gz` goes and whether it's late once it has been measured, are only tested.
+- **Reused inodes.** A turn only reads on in a plain file if it has the same identity and
   birth time, and the same hashes of its opening bytes and of the bytes before that position. A new
   file starts at its first byte, unless it's taken for a copy. A file that has only been added to
   passes those checks, and with a birth time or a handle, nothing more is asked of it. Finding it
-  under a new name, and that a survey looks at the right bytes, are only tested.
+  under a new name, that a survey looks at the right bytes, and that a turn unpacks the right `.gz`,
+  are only tested.
 - **Losses.** After a listing, each byte that was waiting still is, or has been counted as lost,
-  given that no position in a saved state is past its file's end. Unless the log has a late file,
-  the bytes that are waiting or lost grow by just those that are new. Writing off a file whose
-  writer wasn't seen to leave it makes a gap, and so does moving to a copy. The end of a survey adds
-  those to the log's totals. Unless it's killed or crashes, a run ends by letting go of its files
-  and then adding up its totals. The other gaps, the estimates, the table and saving it are only
-  tested.
+  given that no position in a saved state is past its file's end. Unless the log has a late or a
+  gzipped file, the bytes that are waiting or lost grow by just those that are new. Writing off a
+  file whose writer wasn't seen to leave it makes a gap, and so does moving to a plain copy. The end
+  of a survey adds those to the log's totals. Unless it's killed or crashes, a run ends by letting
+  go of its files and then adding up its totals. The other gaps, the estimates, the table and saving
+  it are only tested.
 - **Deleted files.** A held file with unread bytes is still held after a survey, unless it was
   judged to have been truncated or rewritten, or its name still led to it just before it was let go.
-  Moving the handles closes no others, they're closed nowhere else, and a turn drops none. The call
+  Moving the handles closes no others, they're closed nowhere else, and reading drops none. The call
   that lets go of them all is only made as a run ends. Judging that a file was truncated and then
-  refilled with the same bytes is only tested.
+  refilled with the same bytes, and that measuring a `.gz` drops none, are only tested.
+- **Gzipped files.** A step of unpacking takes in and gives out no more than it's asked to. When a
+  `.gz` takes a plain file's place, it goes on from that file's position, or from its own end if
+  that's sooner, and the unread bytes that it lacks are counted as lost. It's only picked for that
+  at once if the file has vanished, and was empty or has its checked bytes there. Measuring makes
+  one gap if it finds damage that's new, and adds no other to the totals. That the right file is
+  found, shorter copies and those of held or live files, finding damage, the 5 s wait and old states
+  are only tested.
 - **Holding.** Given the risks, a file is only passed over for files that are at least as much at
   risk, or because its log has had its allowance. The risks are a forecast, which is only tested.
 
@@ -120,15 +152,23 @@ may have been seen before it had anything of its own. It only tries short banner
 written by itself is only tried with birth times and undisturbed surveys, and then just the lines
 after it are checked, which may end up late.
 
+The same races are run with gzip: at once, a rotation later, or straight from the live file. There
+the account has estimates, so just the lines are checked, and that no loss is silent. If files are
+deleted, each begins with a line of its own, because of the limit above.
+
 Other generated tests write to a log between its copying and its truncating, move files and inodes
 between logs, mix stamps with numbers, and add a second writer during long lines.
 
 The scripts in test/ run the built program on real files: 3,000 rotating logs and a flood with 32
-descriptors, deleted files, a reader that stalls or leaves, restarts, and `--once` on a busy log. In
+descriptors, deleted files, a reader that stalls or leaves, restarts, `--once` on a busy log, 3,000
+logs that are gzipped in one pass, and a `.gz` of 5 GB with a restart near its end. In
 test/holding.py, 300 equally busy logs share about 15 handles, and five of them keep no old file.
 Once their habits are known, those five mustn't lose a line, though they do without the handles.
 
 Measured by hand on ext4, it reads 10,000 logs of five files each in 2 s with 70 MB of memory, and
 one 1 GB log in under a second. Surveying those 50,000 files every second takes a sixth of a core.
 Catching up on one log takes time that grows with the square of its number of files: 0.4 s for
-5,000, and 17 s for 30,000.
+5,000, and about 20 s for 30,000.
+
+A `.gz` of 5 GB takes about 12 s and 5 MB. Each log that's in the middle of a `.gz` takes about
+300 kB, so 3,000 at once take 900 MB.

@@ -154,7 +154,13 @@ test "if the stream breaks, the last account has what's lost with the deleted fi
 
 test "an account that would replace a log, or be followed as one, is refused" {
   with_logs(() => {
-    path = each("logs/a.log", "logs/a.log.1", "logs/account.log", "./logs/../logs/account.log.2")
+    path = each(
+      "logs/a.log",
+      "logs/a.log.1",
+      "logs/a.log.2.gz",
+      "logs/account.log",
+      "./logs/../logs/account.log.2",
+    )
     refusal = run_command("logs --once --account {path}")
     expect refusal.exit_code == 1 and refusal.stderr.contains("one of the logs")
     expect run_command("logs --once --account logs/account.tsv").stdout == first_lines
