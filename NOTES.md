@@ -27,13 +27,14 @@ None.
   inode of one that wasn't held, and repeats all the bytes that are checked, nothing may tell them
   apart, and rules 3 to 5 can fail. That includes a file that was last seen empty, or with only a
   banner, and a new log can even get another's label that way. On any file system, the same goes for
-  a file that's truncated and then refilled with those bytes, unless the next listing shows its copy.
+  a file that's truncated and then refilled with those bytes, unless the next listing shows its
+  copy.
 - Old files are taken to be deleted from the oldest. If a file is made and deleted between two
   surveys, and the one before it stays, its lines are lost with no gap. So are lines that a second
   writer adds to an old file just before it's deleted, unless that file is held.
-- Nothing tells a copy from an old file that the live one happens to begin with. The newest such file
-  is skipped, and isn't in the account. Any before it are read, so logrotate's `copy`, which doesn't
-  truncate, repeats lines.
+- Nothing tells a copy from an old file that the live one happens to begin with. The newest such
+  file is skipped, and isn't in the account. Any before it are read, so logrotate's `copy`, which
+  doesn't truncate, repeats lines.
 - A limit that's too low to run with is refused. The lowest that's accepted can vary by two.
 - No log holds more than half of the spare handles, rounded up.
 - A live file that has been seen to get truncated isn't held, since that wouldn't save it.
@@ -81,7 +82,8 @@ None.
 ### Gzipped files
 - An old file's name with `.gz` added takes the same place in its log. While both names are there,
   only the plain one counts. `NAME.log.gz` and other compressions aren't read.
-- Its contents are its unpacked bytes, through all of its members, and the other rules apply to those.
+- Its contents are its unpacked bytes, through all of its members, and the other rules apply to
+  those.
 - When a file is gzipped, reading goes on from the same place, with no gap unless the file was last
   seen empty or was truncated. Bytes that were seen, and that the `.gz` lacks, are lost unless
   they've been read or are held.

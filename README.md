@@ -125,8 +125,8 @@ gzipped file's size and bytes are those that it unpacks to is only tested too.
 - **Gzipped files.** A step of unpacking takes in and gives out no more than it's asked to. When a
   `.gz` takes a plain file's place, it goes on from that file's position, or from its own end if
   that's sooner, and the unread bytes that it lacks are counted as lost. It's only picked for that
-  at once if the file has vanished, and was empty or has its checked bytes there. Measuring makes
-  one gap if it finds damage that's new, and adds no other to the totals. That the right file is
+  at once if the file has vanished, and was empty or has its checked bytes there. A file that's
+  measured makes one gap for damage if that's new, and none if not. That the right file is
   found, shorter copies and those of held or live files, finding damage, the 5 s wait and old states
   are only tested.
 - **Holding.** Given the risks, a file is only passed over for files that are at least as much at

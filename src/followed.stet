@@ -219,6 +219,18 @@ pub fn FollowedLog.take_measure(edit self, index: Size, contents: Contents) {
 
 // Reads a file up to `end`. Returns none if it can't be found, or hasn't been unpacked that far.
 pub fn read_on(label: Str, file: LogFile, end: Size, unpacked: Window) -> Excerpt? {
+  // A plain file's bytes come from the finder, and a gzipped one's from its own window.
+  claim before finder.read_on(_, asked, asked_end) { asked == file and asked_end == end }
+  claim if succeeds and file.seen.packed is none {
+    last finder.read_on returned found and found == result
+  }
+
+  claim if succeeds and file.seen.packed is some(packed) and result is some(excerpt) {
+    unpacked.key == packed.key
+      and unpacked.range(file.seen.mark.excerpt_start(), end) is some(bytes)
+      and excerpt.bytes == bytes
+  }
+
   packed = file.seen.packed else return finder.read_on(label, file, end)
   if unpacked.key != packed.key { return none }
   bytes = try unpacked.range(file.seen.mark.excerpt_start(), end)
