@@ -167,8 +167,8 @@ Once their habits are known, those five mustn't lose a line, though they do with
 
 Measured by hand on ext4, it reads 10,000 logs of five files each in 2 s with 70 MB of memory, and
 one 1 GB log in under a second. Surveying those 50,000 files every second takes a sixth of a core.
-Catching up on one log takes time that grows with the square of its number of files: 0.4 s for
-5,000, and about 20 s for 30,000.
+Catching up on one log takes time that grows with the square of its number of files: 0.7 s for
+10,000, and 5 s for 30,000.
 
 A `.gz` of 5 GB takes about 12 s and 5 MB. Each log that's in the middle of a `.gz` takes about
 300 kB, so 3,000 at once take 900 MB.
