@@ -15,6 +15,8 @@ None.
 8. However large a `.gz` is, other scooters' lines keep coming while it's unpacked or its place is
    being found, and the limit on open files is kept.
 9. A damaged `.gz` is never passed over silently, and never holds up its log for good.
+10. A run with `--max-lines N` never prints more than N lines.
+11. Batches that share a state never skip or repeat a line, wherever one ends.
 
 ## Other rules
 - The logs are in one folder, and their old files are named as logrotate names them. A rotator that
@@ -65,7 +67,8 @@ None.
 - A file that can't be read holds up its own log until it can be, and no other.
 - If the folder is moved away, it's still followed until another takes its place.
 - `--once` ends when each log has had as many bytes as the first survey found, or has no more that
-  can be read. A log that grows meanwhile may have some of its newer lines printed too.
+  can be read, or its batch is full. A log that grows meanwhile may have some of its newer lines
+  printed too.
 - A stop spends up to 3 s reading deleted files that are held, and counts the rest as lost. It gives
   each write 5 to 7 s, and then takes it to have failed. A stop that hangs is killed after 20 s.
 - A failed write is a stop that reads no more. The bytes of that write count as read, and not as
@@ -78,6 +81,19 @@ None.
   and the stream goes on. At a stop it's a failure, and so is a failed first listing with `--once`.
 - It refuses to start if standard output or the account is one of the logs. It can't tell if a pipe
   leads to one, and then prints its own lines again and again.
+
+### Batches
+- Every line of output counts toward `--max-lines`, even the empty piece that ends a long line whose
+  rest was lost. A batch may end just after that piece, or between any two others.
+- Ending at N is a stop that reads no more. It makes no gap or loss by itself, but if a held file
+  was deleted during the run, what's unread in it is lost, as at any stop.
+- Rule 2 holds across batches that share a state. After a full batch, the next goes round the logs
+  from where the turns had got to, and gives each a turn before any has a second. A turn that the
+  end of a batch may have cut short is given again, unless it was the first of that round.
+- Each run has to unpack a `.gz` as far as its place, and others could fill every batch before then.
+  So in that round, a log keeps its turn while it unpacks. The others go on meanwhile until half of
+  the batch is printed, and then wait for it. A `.gz` that ends early isn't waited for in this way.
+- Any other run starts its turns at the first log, and ends at N without waiting for a `.gz`.
 
 ### Gzipped files
 - An old file's name with `.gz` added takes the same place in its log. While both names are there,
