@@ -18,6 +18,8 @@ const max_searches = 3
 // A petabyte keeps an estimate from a wild clock from overflowing the totals.
 const max_estimate = 1 << 50
 
+pub type RowLimit = Int where it >= 1
+
 pub data Tally {
   read_bytes: Int = 0,
   lost_bytes: Int = 0,
@@ -267,13 +269,14 @@ spec fn FollowedLog.rows_for(self, label: [u8], file: LogFile, contents: [u8], e
   if @is_mid_line and not file.is_mid_line { label + "\t\n" + rows } else { rows }
 }
 
-// Adds the log's next lines to the stream, reading at most `turn_size` bytes. Returns whether it
-// wants another turn before the next survey.
+// Adds the log's next lines to the stream, reading at most `turn_size` bytes, and adding at most
+// `max_rows` rows. Returns whether it wants another turn before the next survey.
 pub fn FollowedLog.take_turn(
   edit self,
   edit stream: List<u8>,
   turn_size: Size,
   unpacked: Window = Window {},
+  max_rows: RowLimit? = none,
 ) -> Bool {
   spec next = (old @trail).next_to_read()
   spec files = old @trail.files
@@ -373,29 +376,40 @@ pub fn FollowedLog.take_turn(
   excerpt = found else return false
 
   chunk = file.seen.mark.unread_in(excerpt)
-  count = lines.printable_size(chunk, ending)
-  @add_lines(edit stream, chunk[..count], ending, is_new_line: not file.is_mid_line)
+  printable = chunk[..lines.printable_size(chunk, ending)]
+  count = @add_lines(edit stream, printable, ending, is_new_line: not file.is_mid_line, max_rows)
 
   edit read = @trail.files[index]
   read.seen.mark.advance(excerpt, count)
   if count > 0 { read.is_mid_line = @is_mid_line }
-  if ending is :for_now { read.stalled_at = size }
+  if ending is :for_now and count == printable.size { read.stalled_at = size }
   @tally.read_bytes += count
   @wants_turn()
 }
 
+// Returns how many of the text's bytes there was room for.
 fn FollowedLog.add_lines(
   edit self,
   edit stream: List<u8>,
   text: [u8],
   ending: lines.Ending,
   is_new_line: Bool,
-) {
-  last_byte = text.last() else return
+  max_rows: RowLimit?,
+) -> Size {
+  if text.is_empty() { return 0 }
   label = lines.escape_label(@label)
 
   // The rest of a long line was lost with its file, and the next line mustn't be taken for it.
-  if @is_mid_line and is_new_line { lines.add_labeled(edit stream, label, "\n", ending) }
-  lines.add_labeled(edit stream, label, text, ending)
-  @is_mid_line = last_byte != '\n' and ending is not :final
+  ends_lost_line = @is_mid_line and is_new_line
+  if ends_lost_line { lines.add_labeled(edit stream, label, "\n", ending) }
+
+  count = if max_rows is some(rows) {
+    lines.size_of_first(text, if ends_lost_line { rows - 1 } else { rows })
+  } else {
+    text.size
+  }
+
+  lines.add_labeled(edit stream, label, text[..count], ending)
+  @is_mid_line = count > 0 and text[count - 1] != '\n' and ending is not :final
+  count
 }

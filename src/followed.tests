@@ -318,6 +318,43 @@ test "a long line whose end is lost isn't joined to the next line" {
   expect stream == "a+\tlong\na\t\na\tnew\n"
 }
 
+// Returns the rows of each turn, until the log wants no more.
+fn FollowedLog.turns_of(edit self, max_rows: RowLimit, turn_size: Size = 100) -> List<Text> {
+  @survey_twice()
+  var turns = List<Text>()
+  while @wants_turn() {
+    var stream = List<u8>()
+    _ = @take_turn(edit stream, turn_size, max_rows: max_rows)
+    turns.push(stream.utf8_lossy())
+  }
+
+  turns
+}
+
+test "a turn that's cut short leaves the other lines for the next, though the file doesn't grow" {
+  var log = log_a()
+  Folder.write("a.log.1", "one\n\ntwo")
+  Folder.write("a.log", "three\nfour\nfive\nsi")
+  expect log.turns_of(max_rows: 2)
+    == ["a\tone\na\t\n", "a\ttwo\n", "a\tthree\na\tfour\n", "a\tfive\n"]
+  expect log.tally == Tally { read_bytes: 24 }
+}
+
+test "the empty piece that ends a lost line counts as a row, and comes once" {
+  var log = log_a(), stream = List<u8>()
+  Folder.write("a.log", "a long line\n")
+  log.survey_twice()
+  expect log.take_turn(edit stream, 4)
+
+  Folder.rotate("a", kept: 0)
+  Folder.write("a.log", "1\n2\n")
+  if each(true, false) {
+    expect log.turns_of(max_rows: 1) == ["a\t\n", "a\t1\n", "a\t2\n"]
+  } else {
+    expect log.turns_of(max_rows: 2) == ["a\t\na\t1\n", "a\t2\n"]
+  }
+}
+
 test "a file that was truncated doesn't come back ahead of the one that replaced it" {
   var log = log_a()
   Folder.write("a.log", "at ")

@@ -26,6 +26,16 @@ pub fn printable_size(chunk: [u8], ending: Ending) -> Size {
   if ending is :full_turn { chunk.size } else { 0 }
 }
 
+// Returns how many bytes the first `count` lines take. A last one needs no newline.
+pub fn size_of_first(bytes: [u8], count: Int) -> Size {
+  var size: Size = 0
+  for _ in 0..count {
+    size += (bytes[size..].find('\n') else return bytes.size) + 1
+  }
+
+  size
+}
+
 // The rows of the stream that stand for `bytes`. They're final if their file has no more to come.
 pub spec fn labeled(label: [u8], bytes: [u8], is_final: Bool) -> [u8] {
   decreases bytes.size

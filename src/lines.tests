@@ -17,5 +17,7 @@ test "a line that fills a turn is printed in pieces" {
   expect printed("long", :full_turn) == "a+\tlong\n"
 }
 
+expect [0, 1, 2, 3, 4].map(count => size_of_first("one\n\ntw", count)) == [0, 4, 5, 7, 7]
+
 expect escape_label("sc-17.north") == "sc-17.north"
 expect escape_label("a+\tb\n %") == "a%2B%09b%0A%20%25"
