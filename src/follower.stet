@@ -2,9 +2,10 @@
 import io
 import ./finder
 import ./folder { Folder, Handle, Identity }
-import ./followed { FollowedLog }
+import ./followed { FollowedLog, RowLimit }
 import ./goal { Goal }
 import ./holds
+import ./lines
 import ./mark { Birth }
 import ./names
 import ./rota { Rota }
@@ -181,16 +182,17 @@ fn list_folder() -> List<Text> {
   }
 }
 
-// Gives turns until there's enough to be worth a write, or one has been spent on unpacking.
-pub fn Follower.next_lines(edit self) -> List<u8> {
+// Gives turns until there's enough to be worth a write, or one has been spent on unpacking, or
+// there are `max_rows` rows.
+pub fn Follower.next_lines(edit self, max_rows: Int? = none) -> List<u8> {
   // No turn is longer than the settings say, and none is given once there's a turn's worth to
   // write.
-  claim before FollowedLog.take_turn(_, stream, turn_size, _) {
+  claim before FollowedLog.take_turn(_, stream, turn_size, _, _) {
     turn_size == old @settings.turn_size and stream.size < turn_size
   }
 
   // Each turn goes to the log that the rota has just chosen.
-  claim before FollowedLog.take_turn(log, _, _, _) {
+  claim before FollowedLog.take_turn(log, _, _, _, _) {
     FollowedLog.take_turn.calls.size < Rota.next.calls.size
       and last Rota.next returned chosen
       and chosen is some(index)
@@ -213,8 +215,8 @@ pub fn Follower.next_lines(edit self) -> List<u8> {
     }
   }
 
-  var stream = List<u8>()
-  while stream.size < @settings.turn_size and @rota.next() is some(index) {
+  var stream = List<u8>(), room = max_rows
+  while stream.size < @settings.turn_size and room != 0 and @rota.next() is some(index) {
     invariant @logs.size == old @logs.size and @rota.is_waiting.size == old @rota.is_waiting.size
     invariant if followed.read_on never failed and not followed.read_on returned none {
       every at, each in @logs {
@@ -224,23 +226,31 @@ pub fn Follower.next_lines(edit self) -> List<u8> {
       }
     }
 
-    edit log = @logs[index]
-    edit unpacking = @unpackings.get(index) else {
-      if log.take_turn(edit stream, @settings.turn_size) { @rota.ask_again(index) }
-      continue
-    }
-
-    has_unpacked = unpacking.step(edit log, @settings.turn_size)
-    wants_more = log.take_turn(edit stream, @settings.turn_size, unpacking.window())
-    unpacking.tidy(log)
-    if wants_more or has_unpacked { @rota.ask_again(index) }
-    if has_unpacked {
-      @unpacking_steps += 1
-      break
-    }
+    start = stream.size
+    if @give_turn(index, edit stream, room) { break }
+    room = room.map(rows => rows - lines.count_rows(stream[start..]))
   }
 
   stream
+}
+
+// Returns whether the log got further with a gzipped file.
+fn Follower.give_turn(edit self, index: Size, edit stream: List<u8>, max_rows: RowLimit?) -> Bool {
+  edit log = @logs[index]
+  edit unpacking = @unpackings.get(index) else {
+    if log.take_turn(edit stream, @settings.turn_size, max_rows: max_rows) {
+      @rota.ask_again(index)
+    }
+
+    return false
+  }
+
+  has_unpacked = unpacking.step(edit log, @settings.turn_size)
+  wants_more = log.take_turn(edit stream, @settings.turn_size, unpacking.window(), max_rows)
+  unpacking.tidy(log)
+  if wants_more or has_unpacked { @rota.ask_again(index) }
+  if has_unpacked { @unpacking_steps += 1 }
+  has_unpacked
 }
 
 // Returns whether any log that hasn't reached its goal, and can be read, passes the test.

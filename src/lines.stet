@@ -68,6 +68,8 @@ pub fn add_labeled(edit stream: List<u8>, label: Str, bytes: [u8], ending: Endin
   }
 }
 
+pub fn count_rows(stream: [u8]) -> Size { stream.count(byte => byte == '\n') }
+
 const plain_label_bytes = ascii_set_where(c => c is '!'..='~' and c is not '%' | '+')
 
 // Escapes a label, so that no file's name can pass for another's, or end a field or a line.

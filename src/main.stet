@@ -6,8 +6,10 @@ import error
 import io
 import sockets
 import ./account
+import ./batch { Batch }
 import ./disk { LogFolder }
 import ./folder { Folder }
+import ./followed { RowLimit }
 import ./follower { Follower, Settings }
 import ./holds
 import ./limit
@@ -30,7 +32,8 @@ data Options {
   account: cli.File?,       // keep a table of each log's backlog and losses in FILE
   state: cli.File?,         // keep reading positions in FOLDER, and go on from those that are there
   once: Bool,               // print what's there now, and exit
-}
+  max_lines: MaxLines?,     // with --once, exit as soon as N lines have been printed
+} where once or max_lines is none, "--max-lines needs --once"
 
 Options is cli.Cli {
   folder as "FOLDER"
@@ -38,10 +41,27 @@ Options is cli.Cli {
   interval as "--interval DURATION"
   account as "--account FILE"
   state as "--state FOLDER"
+  max_lines as "--max-lines N"
 }
 
 type MaxOpen = Int where 1 <= it <= 1 << 30
 type Interval = Duration where it >= 1ms, "has to be at least 1ms"
+
+data MaxLines { count: RowLimit }
+
+MaxLines is Shown {
+  fn text(self) -> Text { "{@count}" }
+}
+
+MaxLines is FromText {
+  misfit = "has to be a whole number, 1 or more"
+
+  // No run could print the largest Int's worth of lines, so that stands for any larger number.
+  fn read(text: Str) -> MaxLines? {
+    if text.is_empty() or not text.bytes.all(byte => byte.is_digit()) { return none }
+    MaxLines { count: try RowLimit.of(text.to_int() else Int.max_value()) }
+  }
+}
 
 // How long a stop may take before the process is killed. Its reading and its two waits for a slow
 // reader come to less.
@@ -73,7 +93,10 @@ fn refuse_to_write_into_logs(options: Options) {
 
 fn follow(options: Options) {
   // However a run ends, what it held is let go, and then it gives an account.
-  claim after Service.new(_, _, _) returned _ { Follower.let_go called and account.summary called }
+  claim after Service.new(_, _, _, _) returned _ {
+    Follower.let_go called and account.summary called
+  }
+
   claim before account.summary(_) { Follower.let_go called }
 
   refuse_to_write_into_logs(options)
@@ -87,7 +110,8 @@ fn follow(options: Options) {
 
     settings = Settings { max_held, interval: options.interval }
     follower = Follower.new(settings, state_folder?.load() else [])
-    var service = Service.new(follower, options.account?.path(), state_folder)
+    batch = options.max_lines.map(max_lines => Batch(max_lines.count))
+    var service = Service.new(follower, options.account?.path(), state_folder, batch)
     service.run(options.once)
   }
 }

@@ -248,3 +248,78 @@ test "a run goes on in a file that has been rotated and gzipped since the last" 
     expect run_command("logs --once --state state").stdout == ""
   })
 }
+
+// Returns the lines of a run that has to succeed, and to have `totals` in its summary.
+fn run_batch(options: Str, totals: Str = "") -> Text {
+  run = run_command("logs --once {options}")
+  expect run.exit_code == 0 and run.stderr.contains(totals)
+  run.stdout
+}
+
+const no_losses = "late_bytes=0 lost_bytes=0 gaps=0"
+
+test "each batch goes on from just after the last" {
+  with_files([("a.log.1", plain("one\ntwo\n")), ("a.log", plain("three\nfour\nfive\nsi"))], () => {
+    expect run_batch("--state state --max-lines 3", "read_bytes=14 backlog_bytes=12 {no_losses}")
+      == "a\tone\na\ttwo\na\tthree\n"
+    expect run_batch("--state state --max-lines 1", "read_bytes=19 backlog_bytes=7 {no_losses}")
+      == "a\tfour\n"
+    last = each("--max-lines 10000", "--max-lines 99999999999999999999999", "")
+    expect run_batch("--state state {last}", "read_bytes=24 backlog_bytes=2 {no_losses}")
+      == "a\tfive\n"
+  })
+}
+
+test "an empty line and an unfinished old one count, and without a state each batch starts over" {
+  with_files([("a.log.1", plain("one\n\ntwo")), ("a.log", plain("three\n"))], () => {
+    expect run_batch("--max-lines 3", "read_bytes=8 backlog_bytes=6") == "a\tone\na\t\na\ttwo\n"
+    expect run_batch("--max-lines 1", "read_bytes=4 backlog_bytes=10") == "a\tone\n"
+  })
+}
+
+test "a batch's lines are counted over all the logs, and its account has the rest" {
+  with_logs(() => {
+    expect run_batch("--max-lines 2 --account account.tsv") == "a\tone\nb\thello\n"
+    expect account_field("a", "read_bytes") == "4" and account_field("a", "backlog_bytes") == "4"
+  })
+}
+
+test "--max-lines needs --once, and a whole number that's 1 or more" {
+  with_files([("a.log", plain("one\n"))], () => {
+    run = run_command(
+      each(
+        "logs --max-lines 5",
+        "logs --once --max-lines {each("0", "00", "-1", "1.5", "1e3", "ten", "")}",
+        "logs --once --max-lines=",
+      )
+    )
+    expect run.exit_code == 2 and run.stdout == "" and run.stderr.contains("--max-lines")
+  })
+}
+
+test "batches may end between the pieces of a long line, and within a gzipped file" {
+  piece = "x".repeat(65536)
+  text = "one\n{piece}{piece}end\ntwo"
+  old_file = if each(true, false) {
+    ("a.log.1.gz", gzip.compress(text))
+  } else {
+    ("a.log.1", plain(text))
+  }
+
+  with_files([old_file, ("a.log", plain("three\n"))], () => {
+    for row in ["a\tone", "a+\t{piece}", "a+\t{piece}", "a\tend", "a\ttwo", "a\tthree"] {
+      expect run_batch("--state state --max-lines 1", no_losses) == "{row}\n"
+    }
+
+    expect run_batch("--state state --max-lines 1", "backlog_bytes=0 {no_losses}") == ""
+  })
+}
+
+test "a full batch doesn't wait for a gzipped file that ends early" {
+  with_files([("a.log.1.gz", []), ("b.log", plain("one\ntwo\n"))], () => {
+    for line in ["one", "two"] {
+      process = start_command("logs --once --state state --max-lines 1")
+      expect process.wait_for_exit(100ms) == 0 and process.stdout() == "b\t{line}\n"
+    }
+  })
+}

@@ -2,6 +2,7 @@
 import io
 import tasks
 import ./account
+import ./batch { Batch }
 import ./follower { Follower }
 import ./goal { Goal }
 import ./state { StateFolder }
@@ -27,6 +28,7 @@ pub type Service {
   follower: Follower,
   account_file: Path?,
   state_folder: StateFolder?,
+  batch: Batch?,
   next_survey: MonotonicTime,
   state_due: MonotonicTime? = none,  // none while the saved state has all that has been printed
   failing: Set<Chore> = Set(),
@@ -36,8 +38,9 @@ pub fn Service.new(
   take follower: Follower,
   take account_file: Path?,
   take state_folder: StateFolder?,
+  take batch: Batch?,
 ) -> Service {
-  Service { follower, account_file, state_folder, next_survey: Clock.monotonic() }
+  Service { follower, account_file, state_folder, batch, next_survey: Clock.monotonic() }
 }
 
 // Prints the stream until the task is canceled, or just what's there now, and gives a last account.
@@ -61,6 +64,7 @@ fn Service.print_present_lines(edit self) {
 
   var goals = @follower.logs.map(log => Goal(log)), searches = 0
   while tasks.yield_now()
+      and @batch?.is_full() != true
       and @follower.has_log_short_of(edit goals, log => log.wants_turn() or log.is_in_doubt()) {
     if Clock.monotonic() >= @next_survey { @survey() }
     if @print_some() {
@@ -120,7 +124,7 @@ fn Service.finish_survey(edit self) {
 // Returns false if there was nothing to print or to unpack.
 fn Service.print_some(edit self) -> Bool {
   steps_before = @follower.unpacking_steps
-  stream = tasks.uncanceled(forever, () => @follower.next_lines())
+  stream = tasks.uncanceled(forever, () => @next_lines())
   if not stream.is_empty() {
     // A slow reader is just when files are most at risk, so the surveys go on during the write.
     (_, write_error) = tasks.race(() => @keep_surveying(), () => write(stream))
@@ -131,6 +135,10 @@ fn Service.print_some(edit self) -> Bool {
 
   @state_due = @state_due else (Clock.monotonic() + state_interval)
   true
+}
+
+fn Service.next_lines(edit self) -> List<u8> {
+  if edit @batch is some(batch) { batch.next_lines(edit @follower) } else { @follower.next_lines() }
 }
 
 fn Service.keep_surveying(edit self) {
