@@ -234,6 +234,16 @@ pub fn Follower.next_lines(edit self, max_rows: Int? = none) -> List<u8> {
   stream
 }
 
+// Gives a turn to this log ahead of the others, if it's waiting for one.
+pub fn Follower.next_lines_of(edit self, index: Size, max_rows: RowLimit) -> List<u8> {
+  var stream = List<u8>()
+  if @rota.is_waiting[index] { _ = @give_turn(index, edit stream, max_rows) }
+  stream
+}
+
+// Returns the index just after that of the last log that the rota chose.
+pub fn Follower.next_in_turn(self) -> Size { @rota.start }
+
 // Returns whether the log got further with a gzipped file.
 fn Follower.give_turn(edit self, index: Size, edit stream: List<u8>, max_rows: RowLimit?) -> Bool {
   edit log = @logs[index]

@@ -15,7 +15,7 @@ import ./holds
 import ./limit
 import ./names
 import ./service { Service }
-import ./state { StateFolder }
+import ./state { Saved, StateFolder }
 
 // No log is opened until the kernel has been given the limit.
 claim before LogFolder.open(_, max_held) { last limit.enforce returned spare and max_held == spare }
@@ -109,8 +109,9 @@ fn follow(options: Options) {
     }
 
     settings = Settings { max_held, interval: options.interval }
-    follower = Follower.new(settings, state_folder?.load() else [])
-    batch = options.max_lines.map(max_lines => Batch(max_lines.count))
+    Saved { logs, lead } = take (state_folder?.load() else Saved {})
+    follower = Follower.new(settings, logs)
+    batch = options.max_lines.map(max_lines => Batch(max_lines.count, lead))
     var service = Service.new(follower, options.account?.path(), state_folder, batch)
     service.run(options.once)
   }

@@ -323,3 +323,13 @@ test "a full batch doesn't wait for a gzipped file that ends early" {
     }
   })
 }
+
+test "batches that share a state take the logs in turn, and other runs start at the first" {
+  with_files([("a.log", plain("1\n2\n3\n4\n5\n")), ("b.log", plain("1\n2\n3\n"))], () => {
+    for rows in ["a\t1\na\t2\n", "b\t1\nb\t2\n", "a\t3\na\t4\n"] {
+      expect run_batch("--state state --max-lines 2") == rows
+    }
+
+    expect run_batch("--state state") == "a\t5\nb\t3\n"
+  })
+}

@@ -2,7 +2,7 @@
 
 pub type Rota {
   pub readonly is_waiting: List<Bool> = [],
-  start: Size = 0,  // where the search for the next turn begins
+  pub readonly start: Size = 0,  // where the search for the next turn begins
 }
   claim @start <= @is_waiting.size
 

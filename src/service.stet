@@ -177,7 +177,9 @@ fn Service.do_chore(edit self, chore: Chore) {
     :save_account => if @account_file is some(path) {
       io.save(path, account.as_table(@follower.logs), durable: false)
     }
-    :save_state => if @state_folder is some(folder) { folder.save(@follower.logs) }
+    :save_state => if @state_folder is some(folder) {
+      folder.save(@follower.logs, @batch?.next_lead(@follower))
+    }
   })
 }
 

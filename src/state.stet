@@ -4,7 +4,10 @@ import error
 import io
 import ./followed { FollowedLog }
 
-data Saved { logs: List<FollowedLog> }
+pub data Saved {
+  logs: List<FollowedLog> = [],
+  lead: Size? = none,  // the log that the next batch begins with, if the last run was a full one
+}
 
 Saved is Bytes {
   is_saved = true
@@ -52,10 +55,11 @@ pub fn StateFolder.open(path: Path) -> StateFolder {
   StateFolder { file: "{path}/positions", lock }
 }
 
-pub fn StateFolder.load(self) -> List<FollowedLog> {
-  contents = io.read(@file) catch io.Error { reason: :missing, .. } { return [] }
-  saved = bytes.try_decode<Saved>(contents) else fail error.other("{@file.display()} is damaged")
-  saved.logs
+pub fn StateFolder.load(self) -> Saved {
+  contents = io.read(@file) catch io.Error { reason: :missing, .. } { return Saved {} }
+  bytes.try_decode<Saved>(contents) else fail error.other("{@file.display()} is damaged")
 }
 
-pub fn StateFolder.save(self, logs: [FollowedLog]) { io.save(@file, bytes.encode(Saved { logs })) }
+pub fn StateFolder.save(self, logs: [FollowedLog], lead: Size?) {
+  io.save(@file, bytes.encode(Saved { logs, lead }))
+}
