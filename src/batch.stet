@@ -35,7 +35,14 @@ pub fn Batch.next_lines(edit self, edit follower: Follower) -> List<u8> {
 fn Batch.lines_that_fit(edit self, edit follower: Follower) -> List<u8> {
   while not @is_full() and @lead is some(lead) and @passed < follower.logs.size {
     index = if lead < follower.logs.size { lead } else { 0 }
+    steps_before = follower.unpacking_steps
     stream = follower.next_lines_of(index, max_rows: @room)
+
+    // Unpacking starts over in each run, so this one has to last until the log has printed. The
+    // others go on meanwhile, but leave it half of the batch.
+    if stream.is_empty() and follower.unpacking_steps > steps_before {
+      return follower.next_lines(max_rows: max(@room - @half, 0))
+    }
 
     // A log that only got the end of the batch begins the next, or it might never get more.
     if @room < @half and lines.count_rows(stream) == @room { return stream }

@@ -1,4 +1,5 @@
 import bytes
+import gzip
 import system { FakeLog }
 import ./fake_folder { FakeFolder }
 import ./folder { Folder }
@@ -59,4 +60,57 @@ test "after a batch that wasn't full, the turns start at the first log" {
 
   for name in ["a.log", "b.log"] { Folder.write(name, numbers(1)) }
   expect job.labels(4) == "ab"
+}
+
+test "a gzipped file isn't left out because others fill each batch while it's unpacked" {
+  var job = Job {}
+  Folder.write_bytes("a.log.1.gz", gzip.compress(numbers(100)))
+  Folder.write("b.log", numbers(100))
+
+  // The first batch doesn't wait for it, and in the second, b's lines come while it's measured.
+  expect job.labels(6) == "bbbbbb" and job.labels(6) == "bbbaaa"
+}
+
+type BatchSize = Int where 1 <= it <= 20
+type LineCount = Int where 0 <= it <= 40
+data Scooter { gzipped: LineCount, plain: LineCount }
+type Fleet = List<Scooter> where it.size <= 5
+
+test "batches give every line once and in order, and no log waits for more than a round" (
+  fleet: Fleet,
+  first_size: BatchSize,
+  other_sizes: List<BatchSize>,
+) {
+  texts = fleet.map(scooter => numbers(scooter.gzipped + scooter.plain))
+  for index, scooter in fleet {
+    old_lines = texts[index].first_bytes(4 * scooter.gzipped)
+    if scooter.gzipped > 0 {
+      Folder.write_bytes("{index}.log.1.gz", gzip.compress(old_lines))
+    }
+
+    Folder.write("{index}.log", texts[index].trim_prefix(old_lines))
+  }
+
+  sizes = [first_size] + other_sizes
+  var job = Job {}, printed = List<Text>.filled(fleet.size, ""), waits = List.filled(fleet.size, 0)
+  var left = fleet.sum(scooter => scooter.gzipped + scooter.plain), runs = 0
+  while left > 0 {
+    size = sizes[runs % sizes.size]
+    rows = job.run(size)
+    expect rows.size == min(size, left)
+    left -= rows.size
+    runs += 1
+
+    for index, text in texts {
+      own = rows.filter_map(row => row.strip_prefix("{index}\t").map(line => "{line}\n"))
+      printed[index].add(own.join(""))
+      waits[index] = if own.is_empty() and printed[index] != text { waits[index] + 1 } else { 0 }
+      expect waits[index] <= fleet.size
+    }
+
+    expect job.logs.sum(log => log.tally.read_bytes) == printed.sum(text => text.size)
+    expect job.logs.all(log => log.tally.lost_bytes == 0 and log.tally.gaps == 0)
+  }
+
+  expect printed == texts and job.run(first_size) == []
 }
