@@ -2,6 +2,7 @@
 import bytes
 import random
 import system { FakeLog }
+import ./batch { Batch }
 import ./fake_folder { FakeFolder, Step, Truth, rotation }
 import ./folder { Folder, opening_size }
 import ./followed { FollowedLog, Tally }
@@ -19,6 +20,7 @@ type Kept = Int where 0 <= it <= 3
 type MaxHeld = Int where 0 <= it <= 6
 type Pace = Int where 1 <= it <= 9
 type Calm = Int where 0 <= it <= 4
+type BatchSize = Int where 1 <= it <= 9
 
 const rotations = 8
 
@@ -210,7 +212,15 @@ fn Race.is_exact(self) -> Bool { @banner is not :alone or @is_renamed() }
 // A .gz is only known by its bytes, so it can pass for another file that had just the same banner.
 fn Race.has_lone_banner(self) -> Bool { @banner is :alone | :long }
 
-data Run { race: Race, follower: Follower, witnesses: List<Witness>, stream: List<u8> = [] }
+data Batching { size: BatchSize, batch: Batch, printed: Int = 0 }
+
+data Run {
+  race: Race,
+  follower: Follower,
+  witnesses: List<Witness>,
+  batching: Batching?,
+  stream: List<u8> = [],
+}
 
 fn truth_of(follower: Follower, label: Str) -> Truth {
   handles = follower.logs.flat_map(log => log.trail.files.filter_map(file => file.handle))
@@ -237,16 +247,36 @@ fn Run.survey(edit self, is_calm: Bool, is_last: Bool = false) {
   }
 }
 
+// Returns false if there was nothing to print or to unpack. A full batch is followed by another.
+fn Run.print_some(edit self) -> Bool {
+  before = (@stream.size, @follower.unpacking_steps)
+  edit batching = @batching else {
+    @stream.append(@follower.next_lines())
+    return (@stream.size, @follower.unpacking_steps) != before
+  }
+
+  lines = batching.batch.next_lines(edit @follower)
+  @stream.extend(lines)
+  batching.printed += lines.count(byte => byte == '\n')
+  expect batching.printed <= batching.size
+  expect batching.batch.is_full() == (batching.printed == batching.size)
+  if not batching.batch.is_full() { return (@stream.size, @follower.unpacking_steps) != before }
+
+  lead = batching.batch.next_lead(@follower)
+  batching = Batching { size: batching.size, batch: Batch(batching.size, lead) }
+  step_chance = Folder.step_chance
+  is_calm = step_chance == 0.0 or @race.calm == 4
+  @restart(is_killed: false, is_calm)
+  @survey(is_calm)
+  Folder.step_chance = step_chance
+  true
+}
+
 // The writers pause until the follower has nothing more to print.
 fn Run.catch_up(edit self) {
   @survey(is_calm: true)
   Folder.step_chance = 0.0
-  loop {
-    steps = @follower.unpacking_steps
-    lines = @follower.next_lines()
-    if lines.is_empty() and @follower.unpacking_steps == steps { break }
-    @stream.append(lines)
-  }
+  while @print_some() {}
 
   Folder.step_chance = @race.step_chance()
   for edit witness in @witnesses {
@@ -257,10 +287,10 @@ fn Run.catch_up(edit self) {
 }
 
 // A kill is taken to come just after a save. A later one only prints some lines again.
-fn Run.restart(edit self, is_killed: Bool) {
+fn Run.restart(edit self, is_killed: Bool, is_calm: Bool) {
   for edit witness in @witnesses { witness.note_stop(truth_of(@follower, witness.label)) }
   settings = @follower.settings
-  if not is_killed { @survey(is_calm: @race.calm == 4, is_last: true) }
+  if not is_killed { @survey(is_calm, is_last: true) }
 
   logs = bytes.try_decode<List<FollowedLog>>(bytes.encode(@follower.logs)) else panic("it reads")
   Folder.keep_only(Set())
@@ -273,11 +303,11 @@ fn Run.follow(edit self, edit rng: random.Rng) {
     for _ in 0..rng.below(4 * @race.pace) { Folder.apply(Folder.pending.pop_front() else break) }
     is_calm = rng.below(4) < @race.calm
     if is_calm and rng.chance(0.2) { @catch_up() } else { @survey(is_calm) }
-    for _ in 0..rng.below(if @follower.unpacking_steps > 0 { 12 } else { 4 }) {
-      @stream.append(@follower.next_lines())
-    }
+    for _ in 0..rng.below(if @follower.unpacking_steps > 0 { 12 } else { 4 }) { _ = @print_some() }
 
-    if @race.is_restarted and rng.chance(0.3) { @restart(is_killed: rng.chance(0.5)) }
+    if @race.is_restarted and rng.chance(0.3) {
+      @restart(is_killed: rng.chance(0.5), is_calm: @race.calm == 4)
+    }
   }
 
   @survey(is_calm: true)
@@ -318,7 +348,13 @@ data Outcome {
   tally: Tally,
 }
 
-fn play(race: Race, kept: Size, gzipping: Gzipping?, check: fn(Scooter, Outcome)) {
+fn play(
+  race: Race,
+  kept: Size,
+  gzipping: Gzipping?,
+  batch_size: BatchSize?,
+  check: fn(Scooter, Outcome),
+) {
   Folder.has_birth_times = race.has_birth_times
   if gzipping is not none { Folder.step_time = 1s }
   var rng = random.new(race.seed)
@@ -336,6 +372,7 @@ fn play(race: Race, kept: Size, gzipping: Gzipping?, check: fn(Scooter, Outcome)
       is_exact: race.is_exact() and (gzipping is none or not race.has_lone_banner()),
       has_estimates: gzipping is not none,
     }),
+    batching: batch_size.map(size => Batching { size, batch: Batch(size, none) }),
   }
 
   run.survey(is_calm: true)
@@ -360,7 +397,7 @@ fn play(race: Race, kept: Size, gzipping: Gzipping?, check: fn(Scooter, Outcome)
 }
 
 test "if no file is deleted, every line comes out once and in order" (race: FairRace) {
-  play(race, kept: rotations, gzipping: none, (scooter, outcome) => {
+  play(race, kept: rotations, gzipping: none, batch_size: none, (scooter, outcome) => {
     Outcome { numbers, is_all_printed, tally, .. } = outcome
     if race.is_exact() or outcome.late_bytes == 0 {
       expect numbers == List.filled_by(scooter.lines, i => i)
@@ -377,7 +414,7 @@ test "if files are deleted, the lines stay in order and no loss is silent" (
   race: FairRace,
   kept: Kept,
 ) {
-  play(race, kept, gzipping: none, (scooter, outcome) => {
+  play(race, kept, gzipping: none, batch_size: none, (scooter, outcome) => {
     Outcome { numbers, is_all_printed, tally, .. } = outcome
     expect numbers == Set.of(numbers).keys().sorted()
     expect numbers.last() == scooter.lines - 1
@@ -396,7 +433,7 @@ test "if files are gzipped at any moment, every line comes out once and in order
   race: FairRace,
   gzipping: Gzipping,
 ) {
-  play(race, kept: rotations, gzipping, (scooter, outcome) => {
+  play(race, kept: rotations, gzipping, batch_size: none, (scooter, outcome) => {
     Outcome { numbers, is_all_printed, tally, .. } = outcome
     if race.is_exact() or outcome.late_bytes == 0 {
       expect numbers == List.filled_by(scooter.lines, i => i)
@@ -419,7 +456,43 @@ test "if gzipped files are deleted, the lines stay in order and no loss is silen
   kept: Kept,
   gzipping: Gzipping,
 ) {
-  play(race, kept, gzipping, (scooter, outcome) => {
+  play(race, kept, gzipping, batch_size: none, (scooter, outcome) => {
+    Outcome { numbers, tally, .. } = outcome
+    expect numbers == Set.of(numbers).keys().sorted()
+    expect numbers.last() == scooter.lines - 1
+    if race.has_birth_times {
+      expect numbers.size == scooter.lines or tally.lost_bytes > 0 or tally.gaps > 0
+    }
+  })
+}
+
+test "if no file is deleted, batches give every line once and in order" (
+  race: FairRace,
+  gzipping: Gzipping?,
+  batch_size: BatchSize,
+) {
+  play(race, kept: rotations, gzipping, batch_size, (scooter, outcome) => {
+    Outcome { numbers, is_all_printed, tally, .. } = outcome
+    if race.is_exact() or outcome.late_bytes == 0 {
+      expect numbers == List.filled_by(scooter.lines, i => i)
+    }
+
+    is_exact = if gzipping is none { race.is_exact() } else { not race.has_lone_banner() }
+    if is_exact {
+      expect is_all_printed and tally.lost_bytes == 0 and outcome.late_bytes == 0
+    }
+
+    if gzipping is none and race.is_renamed() and race.has_birth_times { expect tally.gaps == 0 }
+  })
+}
+
+test "if files are deleted, batches stay in order and no loss is silent" (
+  race: DistinctRace,
+  kept: Kept,
+  gzipping: Gzipping?,
+  batch_size: BatchSize,
+) {
+  play(race, kept, gzipping, batch_size, (scooter, outcome) => {
     Outcome { numbers, tally, .. } = outcome
     expect numbers == Set.of(numbers).keys().sorted()
     expect numbers.last() == scooter.lines - 1
