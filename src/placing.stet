@@ -178,6 +178,11 @@ pub fn Trail.take_measure(
   @files[index].take_measure(contents, edit news)
   match origin {
     :vanished(original) => {
+      // An empty file has no bytes to show that this is its own .gz, and not a later file's.
+      if @files[original].seen.status.size == 0 and not @files[original].is_linked {
+        news.gap = news.gap else :after_file
+      }
+
       heir = @put_before(index, original)
       @hand_over(heir + 1, heir, contents.end_mark(), edit news)
     }

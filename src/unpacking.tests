@@ -529,6 +529,21 @@ test "a slow writer's lines in an old file that was last seen empty aren't late"
   expect follower.catch_up() == "one"
 }
 
+test "a later .gz that takes the place of an empty file doesn't hide the loss of one between them" {
+  Folder.write("a.log", "")
+  var follower = new_follower(max_held: 2)
+  follower.survey()
+
+  for text in ["lost\n", each("one\n", ""), "two\n"] {
+    rotate_and_gzip(kept: 1)
+    Folder.write("a.log", text)
+  }
+
+  follower.survey()
+  follower.restart()
+  expect follower.catch_up().ends_with("two") and follower.tally().gaps == 1
+}
+
 // Goes on from a state in which the gzipped files aren't known, as an earlier release left it.
 fn Follower.upgrade(edit self) {
   var logs = copy @logs
