@@ -487,6 +487,7 @@ pub fn Trail.let_go(edit self, edit news: News) {
 
   for edit file in @files { file.handle = none }
   @move_to_spares(edit news)
+  @note_broken_trails(edit news)
   @write_off_gone_files(edit news)
 }
 

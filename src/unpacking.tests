@@ -544,6 +544,26 @@ test "a later .gz that takes the place of an empty file doesn't hide the loss of
   expect follower.catch_up().ends_with("two") and follower.tally().gaps == 1
 }
 
+test "a stop doesn't hide the gap after a held file whose spare copy has been deleted too" {
+  Folder.write("a.log", numbers(0, 20))
+  var follower = new_follower(max_held: 4)
+  follower.survey()
+  Folder.write("a.log.1.gz", "")
+  Folder.apply(:pack("a.log", "a.log.1.gz"))
+  Folder.apply(:remove("a.log"))
+  follower.survey()
+
+  Folder.write("a.log", "lost\n")
+  for name in ["a.log.1.gz", "a.log"] { Folder.apply(:remove(name)) }
+  write_packed("a.log.1.gz", "two\n")
+  Folder.write("a.log", "three\n")
+  follower.survey()
+  while follower.next_lines(max_rows: 1) != "a\t19\n" {}
+
+  follower.restart()
+  expect follower.catch_up() == "two three" and follower.tally().gaps == 1
+}
+
 // Goes on from a state in which the gzipped files aren't known, as an earlier release left it.
 fn Follower.upgrade(edit self) {
   var logs = copy @logs
