@@ -263,6 +263,13 @@ fn Trail.has_listed_spare(self, file: LogFile) -> Bool {
   @find_spare(file) is some((index, _)) and @files[index].misses == 0
 }
 
+// A spare counts as empty, but it has the unread lines of an original that has gone.
+fn Trail.is_needed_as_spare(self, file: LogFile) -> Bool {
+  file.handle is not none
+    and file.seen.packed is some(packed)
+    and @files.any(other => other.misses > 0 and other.spare == packed.key)
+}
+
 fn Trail.move_to_spares(edit self, edit news: News) {
   claim are_accounted_for(old @files, @files, news.lost_bytes - old news.lost_bytes)
   claim every handle: Handle {

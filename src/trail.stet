@@ -458,7 +458,7 @@ fn Trail.write_off_gone_files(edit self, edit news: News) {
       if file.role is :generation and not file.is_complete { @files.has(file) }
     }
 
-    if not @files[index].is_gone() {
+    if not @files[index].is_gone() or @is_needed_as_spare(@files[index]) {
       index += 1
       continue
     }

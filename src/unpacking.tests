@@ -564,6 +564,17 @@ test "a stop doesn't hide the gap after a held file whose spare copy has been de
   expect follower.catch_up() == "two three" and follower.tally().gaps == 1
 }
 
+test "a held spare copy that's deleted just as its original is truncated is still read" {
+  Folder.write("a.log", "one\ntwo\n")
+  Folder.apply(:pack("a.log", "a.log.1.gz"))
+  var follower = new_follower(max_held: 4)
+  follower.survey()
+  while follower.next_lines(max_rows: 1) != "a\tone\n" {}
+
+  for step in [:truncate("a.log"), Step.remove("a.log.1.gz")] { Folder.apply(step) }
+  expect follower.catch_up() == "two" and follower.tally().lost_bytes == 0
+}
+
 // Goes on from a state in which the gzipped files aren't known, as an earlier release left it.
 fn Follower.upgrade(edit self) {
   var logs = copy @logs
