@@ -4,17 +4,19 @@
 // that follows a full one begins with a round of the logs, from where that one left off.
 import ./followed { RowLimit }
 import ./follower { Follower }
-import ./lines
+import ./lines { Room }
 
 pub type Batch {
-  room: Int,         // how many more lines it may print
-  half: Int,         // of its size, rounded up
-  lead: Size?,       // whose turn it is in the round, if there is one
-  passed: Size = 0,  // how many logs the round has got past
+  pub readonly room: Room,  // how many more lines it may print
+  half: RowLimit,           // of its size, rounded up
+  lead: Size?,              // whose turn it is in the round, if there is one
+  passed: Size = 0,         // how many logs the round has got past
 }
 
 // `lead` is what the last run's `next_lead` returned.
 pub fn Batch.new(size: RowLimit, lead: Size?) -> Batch {
+  claim result.room == size
+
   Batch { room: size, half: size - size / 2, lead }
 }
 
@@ -27,6 +29,10 @@ pub fn Batch.next_lead(self, follower: Follower) -> Size? {
 
 // Returns the follower's next lines, as far as there's room for them.
 pub fn Batch.next_lines(edit self, edit follower: Follower) -> List<u8> {
+  // Each line uses up room, and nothing else does.
+  claim lines.newlines_in(result) <= old @room
+  claim @room == old @room - lines.newlines_in(result)
+
   stream = @lines_that_fit(edit follower)
   @room -= lines.count_rows(stream)
   stream

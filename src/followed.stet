@@ -259,6 +259,16 @@ spec fn has_found(file: LogFile, contents: [u8]) -> Bool {
     and excerpt.shows(contents, file.seen.mark.excerpt_start())
 }
 
+// Whether a turn in this file had room just to end a long line whose rest was lost with another.
+spec fn has_only_ended_line(
+  before: FollowedLog,
+  after: FollowedLog,
+  file: LogFile,
+  max_rows: RowLimit?,
+) -> Bool {
+  max_rows == 1 and before.is_mid_line and not file.is_mid_line and not after.is_mid_line
+}
+
 // The rows for a file's bytes from its position to `end`. If a long line's rest was lost with
 // another file, they begin by ending it.
 spec fn FollowedLog.rows_for(self, label: [u8], file: LogFile, contents: [u8], end: Int) -> [u8] {
@@ -296,6 +306,12 @@ pub fn FollowedLog.take_turn(
     }
   }
 
+  // It adds no more rows than it may.
+  claim (old stream).is_prefix_of(stream)
+  claim if max_rows is some(rows) {
+    lines.newlines_in(stream) <= lines.newlines_in(old stream) + rows
+  }
+
   // It prints exactly the bytes that the position moves past.
   claim if not (last read_on returned found and found is not none) {
     stream == old stream and @trail == old @trail and not result
@@ -303,13 +319,13 @@ pub fn FollowedLog.take_turn(
 
   claim every contents: List<u8> {
     if next is some(index) and has_found(files[index], contents) {
-      stream
-        == old stream + (old self).rows_for(
-          lines.escape_label(@label),
-          files[index],
-          contents,
-          @trail.files[index].seen.mark.position,
-        )
+      label = lines.escape_label(@label)
+      end = @trail.files[index].seen.mark.position
+      if has_only_ended_line(old self, self, files[index], max_rows) {
+        end == files[index].seen.mark.position and stream == old stream + label.bytes + "\t\n"
+      } else {
+        stream == old stream + (old self).rows_for(label, files[index], contents, end)
+      }
     }
   }
 
@@ -320,6 +336,7 @@ pub fn FollowedLog.take_turn(
       end = @trail.files[index].seen.mark.position
       if end == start {
         @is_mid_line == old @is_mid_line
+          or has_only_ended_line(old self, self, files[index], max_rows)
       } else if contents[end - 1] == '\n'
           or (files[index].is_complete and end == files[index].seen.status.size) {
         not @is_mid_line
@@ -346,7 +363,8 @@ pub fn FollowedLog.take_turn(
       if file.stalled_at == file.seen.status.size and not file.is_complete {
         not contents[file.seen.mark.position..file.seen.status.size].has('\n')
       } else {
-        file.seen.mark.position > files[index].seen.mark.position
+        (file.seen.mark.position > files[index].seen.mark.position
+            or has_only_ended_line(old self, self, files[index], max_rows))
           and file.stalled_at == files[index].stalled_at
       }
     }
@@ -396,6 +414,10 @@ fn FollowedLog.add_lines(
   is_new_line: Bool,
   max_rows: RowLimit?,
 ) -> Size {
+  claim if max_rows is some(rows) {
+    lines.newlines_in(stream) <= lines.newlines_in(old stream) + rows
+  }
+
   if text.is_empty() { return 0 }
   label = lines.escape_label(@label)
 
@@ -409,6 +431,9 @@ fn FollowedLog.add_lines(
     text.size
   }
 
+  proof lines.one_row_per_line(label, "\n", ending is :final)
+  proof lines.one_row_per_line(label, text[..count], ending is :final)
+  proof lines.whole_lines_are_alike(label, text[..count])
   lines.add_labeled(edit stream, label, text[..count], ending)
   @is_mid_line = count > 0 and text[count - 1] != '\n' and ending is not :final
   count

@@ -5,7 +5,7 @@ import ./folder { Folder, Handle, Identity }
 import ./followed { FollowedLog, RowLimit }
 import ./goal { Goal }
 import ./holds
-import ./lines
+import ./lines { Room }
 import ./mark { Birth }
 import ./names
 import ./rota { Rota }
@@ -184,7 +184,9 @@ fn list_folder() -> List<Text> {
 
 // Gives turns until there's enough to be worth a write, or one has been spent on unpacking, or
 // there are `max_rows` rows.
-pub fn Follower.next_lines(edit self, max_rows: Int? = none) -> List<u8> {
+pub fn Follower.next_lines(edit self, max_rows: Room? = none) -> List<u8> {
+  claim if max_rows is some(rows) { lines.newlines_in(result) <= rows }
+
   // No turn is longer than the settings say, and none is given once there's a turn's worth to
   // write.
   claim before FollowedLog.take_turn(_, stream, turn_size, _, _) {
@@ -199,10 +201,12 @@ pub fn Follower.next_lines(edit self, max_rows: Int? = none) -> List<u8> {
       and log.label == (old @logs)[index].label
   }
 
-  // It only stops short of that if no log is waiting, or if it has got further with a gzipped file.
+  // It only stops short of that if no log is waiting, if it has got further with a gzipped file, or
+  // if it has all the rows that it may.
   claim result.size >= @settings.turn_size
     or not @rota.is_waiting.has(true)
     or @unpacking_steps > old @unpacking_steps
+    or (max_rows is some(rows) and lines.newlines_in(result) == rows)
 
   // A log only stops waiting if it has nothing more to read, or if a file couldn't be found or
   // read.
@@ -218,6 +222,12 @@ pub fn Follower.next_lines(edit self, max_rows: Int? = none) -> List<u8> {
   var stream = List<u8>(), room = max_rows
   while stream.size < @settings.turn_size and room != 0 and @rota.next() is some(index) {
     invariant @logs.size == old @logs.size and @rota.is_waiting.size == old @rota.is_waiting.size
+    invariant if max_rows is some(rows) {
+      room is some(left) and left + lines.newlines_in(stream) == rows
+    } else {
+      room is none
+    }
+
     invariant if followed.read_on never failed and not followed.read_on returned none {
       every at, each in @logs {
         if (old @rota.is_waiting).get(at) == true and each.trail.next_to_read() is not none {
@@ -236,6 +246,8 @@ pub fn Follower.next_lines(edit self, max_rows: Int? = none) -> List<u8> {
 
 // Gives a turn to this log ahead of the others, if it's waiting for one.
 pub fn Follower.next_lines_of(edit self, index: Size, max_rows: RowLimit) -> List<u8> {
+  claim lines.newlines_in(result) <= max_rows
+
   var stream = List<u8>()
   if @rota.is_waiting[index] { _ = @give_turn(index, edit stream, max_rows) }
   stream

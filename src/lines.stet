@@ -1,6 +1,9 @@
 // Cuts a log's bytes at line ends, and labels the lines for the stream.
 import system
 
+// How many more rows the stream may have.
+pub type Room = Int where it >= 0
+
 // What comes after a chunk of a file.
 pub type Ending =
   | full_turn  // The chunk is as long as a turn allows, and the file has more.
@@ -26,10 +29,25 @@ pub fn printable_size(chunk: [u8], ending: Ending) -> Size {
   if ending is :full_turn { chunk.size } else { 0 }
 }
 
-// Returns how many bytes the first `count` lines take. A last one needs no newline.
-pub fn size_of_first(bytes: [u8], count: Int) -> Size {
+pub spec fn newlines_in(bytes: [u8]) -> Int { bytes.count(byte => byte == '\n') }
+
+// A last line needs no newline.
+pub spec fn lines_in(bytes: [u8]) -> Int {
+  newlines_in(bytes) + if bytes.size == 0 or bytes[bytes.size - 1] == '\n' { 0 } else { 1 }
+}
+
+// Returns how many bytes the first `count` lines take.
+pub fn size_of_first(bytes: [u8], count: Room) -> Size {
+  claim result <= bytes.size and lines_in(bytes[..result]) <= count
+  claim result == bytes.size
+    or (newlines_in(bytes[..result]) == count and (result == 0 or bytes[result - 1] == '\n'))
+
   var size: Size = 0
-  for _ in 0..count {
+  for done in 0..count {
+    invariant size <= bytes.size
+      and newlines_in(bytes[..size]) == done
+      and (size == 0 or bytes[size - 1] == '\n')
+
     size += (bytes[size..].find('\n') else return bytes.size) + 1
   }
 
@@ -46,6 +64,25 @@ pub spec fn labeled(label: [u8], bytes: [u8], is_final: Bool) -> [u8] {
   }
 
   if is_final { label + "\t" + bytes + "\n" } else { label + "+\t" + bytes + "\n" }
+}
+
+// Each line, or piece of one, makes exactly one row.
+pub proof fn one_row_per_line(label: [u8], bytes: [u8], is_final: Bool) {
+  require not label.has('\n')
+  decreases bytes.size
+  claim newlines_in(labeled(label, bytes, is_final)) == lines_in(bytes)
+
+  if bytes.find('\n') is some(at) { one_row_per_line(label, bytes[at + 1..], is_final) }
+}
+
+// Whole lines make the same rows whether or not their file has more.
+pub proof fn whole_lines_are_alike(label: [u8], bytes: [u8]) {
+  decreases bytes.size
+  claim if bytes.size == 0 or bytes[bytes.size - 1] == '\n' {
+    labeled(label, bytes, true) == labeled(label, bytes, false)
+  }
+
+  if bytes.find('\n') is some(at) { whole_lines_are_alike(label, bytes[at + 1..]) }
 }
 
 // Adds each line of `bytes` to the stream, after its label and a tab. A piece of a line that's
@@ -68,11 +105,17 @@ pub fn add_labeled(edit stream: List<u8>, label: Str, bytes: [u8], ending: Endin
   }
 }
 
-pub fn count_rows(stream: [u8]) -> Size { stream.count(byte => byte == '\n') }
+pub fn count_rows(stream: [u8]) -> Size {
+  claim result == newlines_in(stream)
+
+  stream.count(byte => byte == '\n')
+}
 
 const plain_label_bytes = ascii_set_where(c => c is '!'..='~' and c is not '%' | '+')
 
 // Escapes a label, so that no file's name can pass for another's, or end a field or a line.
 pub fn escape_label(label: Str) -> Text {
+  claim not result.bytes.has('\n')
+
   system.raw_name_bytes(label).percent_encode(plain_label_bytes)
 }

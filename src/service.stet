@@ -123,6 +123,12 @@ fn Service.finish_survey(edit self) {
 
 // Returns false if there was nothing to print or to unpack.
 fn Service.print_some(edit self) -> Bool {
+  // All that's written has been counted by the batch, if there is one.
+  claim write.calls.size <= 1
+  claim before write(stream) {
+    old @batch is none or (last Batch.next_lines returned counted and counted == stream)
+  }
+
   steps_before = @follower.unpacking_steps
   stream = tasks.uncanceled(forever, () => @next_lines())
   if not stream.is_empty() {
