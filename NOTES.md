@@ -76,6 +76,7 @@ None.
 - The state is saved at a stop, and within 10 s of printing, but never during a write or after one
   has failed. After a kill or a failed write, the lines since the last save are printed again.
 - A state that's in use, or can't be decoded, is refused. It has no checksum to show other damage.
+  Releases from before `--max-lines` refuse a state that a later one has saved.
 - The account's totals carry on across runs that share a state.
 - If the folder can't be listed, or the account or the state can't be saved, that's reported once,
   and the stream goes on. At a stop it's a failure, and so is a failed first listing with `--once`.
@@ -88,8 +89,8 @@ None.
 - Ending at N is a stop that reads no more. It makes no gap or loss by itself, but if a held file
   was deleted during the run, what's unread in it is lost, as at any stop.
 - Rule 2 holds across batches that share a state. After a full batch, the next goes round the logs
-  from where the turns had got to, and gives each a turn before any has a second. A turn that the
-  end of a batch may have cut short is given again, unless it was the first of that round.
+  from where the turns had got to, and gives each a turn. A log whose turn in that round fills the
+  batch, and had less than half of it, begins the next batch too.
 - Each run has to unpack a `.gz` as far as its place, and others could fill every batch before then.
   So in that round, a log keeps its turn while it unpacks. The others go on meanwhile until half of
   the batch is printed, and then wait for it. A `.gz` that ends early isn't waited for in this way.

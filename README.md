@@ -28,6 +28,7 @@ Without `--once` it goes on until it gets SIGINT, SIGTERM or SIGHUP.
 | `--account FILE` | Keeps the table below in FILE, and replaces it after each survey |
 | `--state FOLDER` | Keeps positions and habits there, and goes on from them. Without it, each run starts at the oldest file |
 | `--once` | Prints what's there now, and exits |
+| `--max-lines N` | With `--once`, exits as soon as N lines have been printed. N is a whole number, 1 or more |
 
 A soft limit on open files, as `ulimit -Sn 32` sets, isn't obeyed, because the runtime raises it
 before the program starts. Use `--max-open 32` instead, or a hard limit.
@@ -38,6 +39,34 @@ An old file may be gzipped, as in `NAME.log.2.gz`. Other compressions aren't rea
 finer rules.
 
 The exit code is 1 for a failure, and 2 for a wrong option. Losses don't change it.
+
+## Uploading in batches
+
+`--once --state FOLDER --max-lines N` prints the next N lines of the stream, or all that there are
+if that's fewer. Each line of output counts, even an empty one or a piece of a long one. The rest
+stay in `backlog_bytes`, and the next run goes on from there, with any N or none. Don't use `head`
+for this, since the lines that it drops count as read.
+
+This job uploads up to 10,000 lines. They count as read once they're printed, so it keeps a batch
+until its upload has succeeded, and takes no new one before then.
+
+    #!/bin/sh
+    cd /var/lib/scooter-upload || exit
+    if [ ! -s batch.tsv ]; then
+      manylogs /var/log/scooters --once --state state --max-lines 10000 > batch.tsv
+    fi
+    if [ -s batch.tsv ]; then
+      curl --fail --silent --show-error --data-binary @batch.tsv "$UPLOAD_URL" && rm batch.tsv
+    fi
+
+Have cron run it every minute, with a lock so that a slow upload doesn't overlap the next:
+
+    * * * * * flock -n /var/lib/scooter-upload/lock upload-scooter-logs
+
+The logs take turns across batches, so a chatty scooter can't fill them all. No file is held between
+runs, so the batches have to keep up with the rotation: what's deleted unread is lost, and counted.
+A batch that goes on in a `.gz` has to unpack it as far as its place first, and may wait for that
+with half of its lines still to come.
 
 ## Gzipped files
 
@@ -92,8 +121,14 @@ gzipped file's size and bytes are those that it unpacks to is only tested too.
   waiting until it has nothing to read, or a file can't be found or read, or is still to be
   unpacked. Each turn brings every other waiting log nearer to its own, and puts the log that had it
   behind them all. A turn reads no more than the turn size, and if it finds its file, it moves on
-  unless only half a line is left. That new files do get listed, that the main loop keeps giving
-  turns, and that the turn size is 64 KiB, are only tested.
+  unless only half a line is left, or a batch only has room to end a lost line. That new files do
+  get listed, that the main loop keeps giving turns, that the turn size is 64 KiB, and the round of
+  turns that a batch may begin with, are only tested.
+- **Batches.** A batch starts with room for N lines, each line that it gives out uses up one, and it
+  never gives out more than it has room for. The step that writes the stream writes just what the
+  batch gave out. A turn that's cut short keeps the rules under "Each once". That a run has one
+  batch, with the N that was asked for, and ends just when that's full or it has caught up, is only
+  tested, as is going on from the saved state.
 - **Each once.** A turn prints exactly the bytes that its file's position moves past, with the log's
   label, and moves no other position. It only ends within a line at the end of a complete file, or
   if that line fills the turn. A listing leaves each position where it was, or at the end of a copy
@@ -156,12 +191,17 @@ The same races are run with gzip: at once, a rotation later, or straight from th
 the account has estimates, so just the lines are checked, and that no loss is silent. If files are
 deleted, each begins with a line of its own, because of the limit above.
 
+They're also run in batches of a few lines, with a stop and a restart after each. Another generated
+test checks that batches of mixed sizes are full until the lines run out, and that no log, plain or
+gzipped, is left out of more batches in a row than there are logs.
+
 Other generated tests write to a log between its copying and its truncating, move files and inodes
 between logs, mix stamps with numbers, and add a second writer during long lines.
 
 The scripts in test/ run the built program on real files: 3,000 rotating logs and a flood with 32
 descriptors, deleted files, a reader that stalls or leaves, restarts, `--once` on a busy log, 3,000
-logs that are gzipped in one pass, and a `.gz` of 5 GB with a restart near its end. In
+logs that are gzipped in one pass, a `.gz` of 5 GB with a restart near its end, and batches from a
+flood beside 3,000 logs, from overlapping jobs and from a file that's deleted meanwhile. In
 test/holding.py, 300 equally busy logs share about 15 handles, and five of them keep no old file.
 Once their habits are known, those five mustn't lose a line, though they do without the handles.
 
@@ -172,3 +212,6 @@ Catching up on one log takes time that grows with the square of its number of fi
 
 A `.gz` of 5 GB takes about 12 s and 5 MB. Each log that's in the middle of a `.gz` takes about
 300 kB, so 3,000 at once take 900 MB.
+
+A batch of 10,000 lines takes 1 to 2 s from those 50,000 files, and about as long from near the end
+of a `.gz` of 5 GB that packs very well.
