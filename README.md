@@ -107,65 +107,64 @@ stands in for those.
 
 ## What's proved
 
-The proofs take the system's answers about a file's identity, size and bytes as true. That
-src/disk.stet passes them on rightly is only tested, apart from how many bytes it reads. That a
-gzipped file's size and bytes are those that it unpacks to is only tested too.
+A *survey* lists the folder to find what has changed. A *turn* reads some of one log's lines. A file
+is *held* while it's kept open, and *late* if it turned up after a newer one had been begun.
 
-- **The limit.** No more logs are held open than the number of spare handles. The ceiling, plus the
-  descriptors already above it, is within the limit, and the folder isn't opened until the kernel
-  has accepted that ceiling. The kernel enforces it at run time. Counting the descriptors, and so
-  how many handles are spare, is only tested.
-- **Turns.** A log's next file is picked once two listings have shown it, if it can be found, has
-  been measured and placed if it's gzipped, and is complete or has grown since it was left with half
-  a line. After a survey, each such log is waiting, as is each with a file to measure. It goes on
-  waiting until it has nothing to read, or a file can't be found or read, or is still to be
-  unpacked. Each turn brings every other waiting log nearer to its own, and puts the log that had it
-  behind them all. A turn reads no more than the turn size, and if it finds its file, it moves on
-  unless only half a line is left, or a batch only has room to end a lost line. That new files do
-  get listed, that the main loop keeps giving turns, that the turn size is 64 KiB, and the round of
-  turns that a batch may begin with, are only tested.
-- **Batches.** A batch starts with room for N lines, each line that it gives out uses up one, and it
-  never gives out more than it has room for. The step that writes the stream writes just what the
-  batch gave out. A turn that's cut short keeps the rules under "Each once". That a run has one
-  batch, with the N that was asked for, and ends just when that's full or it has caught up, is only
-  tested, as is going on from the saved state.
-- **Each once.** A turn prints exactly the bytes that its file's position moves past, with the log's
-  label, and moves no other position. It only ends within a line at the end of a complete file, or
-  if that line fills the turn. A listing leaves each position where it was, or at the end of a copy
-  that's shorter. Telling which file is a copy, never meeting a known file as a new one, escaping
-  the label, and writing the stream and the state, are only tested.
-- **Order.** A file with a long line to finish is read first. Otherwise a file isn't picked while
-  one before it in its log has unread bytes, apart from late ones, or is an unplaced `.gz`. A new
-  file goes just before the first listed one that's newer, and is late if, and only if, a file after
-  it has been begun. Which files are newer, that a listing keeps the known ones in their order, and
-  where a `.gz` goes and whether it's late once it has been measured, are only tested.
-- **Reused inodes.** A turn only reads on in a plain file if it has the same identity and
-  birth time, and the same hashes of its opening bytes and of the bytes before that position. A new
-  file starts at its first byte, unless it's taken for a copy. A file that has only been added to
-  passes those checks, and with a birth time or a handle, nothing more is asked of it. Finding it
-  under a new name, that a survey looks at the right bytes, and that a turn unpacks the right `.gz`,
-  are only tested.
-- **Losses.** After a listing, each byte that was waiting still is, or has been counted as lost,
-  given that no position in a saved state is past its file's end. Unless the log has a late or a
-  gzipped file, the bytes that are waiting or lost grow by just those that are new. Writing off a
-  file whose writer wasn't seen to leave it makes a gap, and so does moving to a plain copy. The end
-  of a survey adds those to the log's totals. Unless it's killed or crashes, a run ends by letting
-  go of its files and then adding up its totals. The other gaps, the estimates, the table and saving
-  it are only tested.
-- **Deleted files.** A held file with unread bytes is still held after a survey, unless it was
+The proofs are about single steps, such as one survey or one turn. That a whole run prints every
+line once and in order is only tested. So are these, which the rules below rely on:
+
+- reading the right bytes from the disk, and unpacking them rightly
+- noticing new files, and telling which file is which after it's renamed, copied or gzipped
+- getting each turn's lines to standard output, and escaping their label
+- saving the state and going on from it, and writing the account
+
+The rules:
+
+- **The limit.** Before the folder is opened, the kernel is given a limit on open files, which it
+  then enforces. That limit allows for inherited descriptors, and no more logs are held than there
+  are spare handles. Taking the limit from `--max-open`, and counting the descriptors that are in
+  use or spare, are only tested.
+- **Turns.** After a survey, each log with something ready to read is waiting for a turn. Each turn
+  brings every other waiting log nearer to its own, and the log that had it goes to the back. A turn
+  reads a limited amount, and if it finds its file it makes progress, unless only half a line is
+  left. While files can be found and read, a log with more to read goes on waiting. That turns keep
+  being given, even while another log's file is missing, unreadable or being unpacked, is only
+  tested. So are their size of 64 KiB, and fairness from one batch to the next.
+- **Batches.** A batch of N lines never gives out more than N, and the step that writes them adds
+  none. That a run has one batch, with the N that was asked for, and doesn't end before that's full
+  or it has caught up, is only tested.
+- **Each once.** A turn prints exactly the bytes that it moves past, with the log's label, even if a
+  batch cuts it short. It only ends within a line at the end of a file that its writer has left, or
+  if that line fills the turn. A survey leaves a file's position as it is, or at the end of its copy
+  if that's shorter. That a known file is never taken for a new one, and read again, is only tested.
+- **Order.** A long line that has been begun is finished first. Otherwise a file isn't read while an
+  earlier one of its log has unread bytes, unless that one is late. A new file goes just before the
+  first that's newer, and is late if, and only if, a later one has been begun. Telling which files
+  are newer, keeping the known ones in order, and where a `.gz` goes, are only tested.
+- **Reused inodes.** A turn only goes on in a plain file that has the same inode and birth time, and
+  the same hashes of its opening bytes and of those just before the position. A file that has only
+  been added to passes those checks. One that's seen to be new starts at its first byte, unless it's
+  taken for a copy. That surveys make the same checks is only tested. Without birth times, a new
+  file with the same inode and checked bytes can pass for the old one, as NOTES.md says.
+- **Losses.** A survey never lowers the total of a log's waiting, late and lost bytes, unless its
+  saved state was damaged. Giving up on a file whose writer wasn't seen to leave it makes a gap, and
+  so does going on in a plain copy. Unless it's killed or crashes, a run ends by letting go of its
+  files and adding up its totals. The other gaps and the estimates are only tested. It isn't proved
+  that every loss is noticed, or that what's counted as lost really was, and REVIEWS.md has cases
+  where each fails.
+- **Deleted files.** A held file with unread bytes stays held through surveys and turns, unless it's
   judged to have been truncated or rewritten, or its name still led to it just before it was let go.
-  Moving the handles closes no others, they're closed nowhere else, and reading drops none. The call
-  that lets go of them all is only made as a run ends. Judging that a file was truncated and then
-  refilled with the same bytes, and that measuring a `.gz` drops none, are only tested.
-- **Gzipped files.** A step of unpacking takes in and gives out no more than it's asked to. When a
-  `.gz` takes a plain file's place, it goes on from that file's position, or from its own end if
-  that's sooner, and the unread bytes that it lacks are counted as lost. It's only picked for that
-  at once if the file has vanished, and was empty or has its checked bytes there. A file that's
-  measured makes one gap for damage if that's new, and none if not. That the right file is
-  found, shorter copies and those of held or live files, finding damage, the 5 s wait and old states
-  are only tested.
-- **Holding.** Given the risks, a file is only passed over for files that are at least as much at
-  risk, or because its log has had its allowance. The risks are a forecast, which is only tested.
+  That lasts until the run ends, which a full batch makes it do. Judging that a file was truncated
+  and refilled with the same bytes, and that measuring a `.gz` lets none go, are only tested.
+- **Gzipped files.** Each step of unpacking is limited in size. A `.gz` that takes a plain file's
+  place goes on from that file's position, or from its own end if that's sooner, and the unread
+  bytes that it lacks are counted as lost. It only takes that place at once if the file has
+  vanished, and was empty or has the same checked bytes. Newly found damage makes one gap. Finding
+  the damage, the 5 s wait, a `.gz` that's too short to check or is made from a held or live file,
+  and states from older releases, are only tested.
+- **Holding.** In choosing files to hold, one is only passed over for files that are at least as
+  much at risk, or because its log has had its share of the handles. Forecasting the risks, working
+  out the shares and how many handles are free, and opening the chosen files, are only tested.
 
 ## What's tested
 
